@@ -1,0 +1,90 @@
+// Keeps the three clocks, from readings of a counter that wraps.
+//
+// The readings are added up as ticks, and only the total becomes nanoseconds. So rounding never
+// accumulates, however often the counter is read.
+
+import ../hardware { Limits, Ticks }
+import ./ratio { Ratio }
+
+// A clock's reading, or a length of time, in nanoseconds.
+pub type Nanos = Int where it >= 0
+
+// `steady` counts the time awake, and `boot` counts the time asleep too. `wall` is the date, as the
+// time since the start of 1970, and is the only one that can be set.
+pub type ClockId = steady | wall | boot
+
+// The start of the year 2200. Nanos runs out in 2262, so a clock that jumps no further than this
+// still has decades to run.
+pub const latest_date: Nanos = 7_258_118_400 * nanos_per_second
+
+const nanos_per_second = 1_000_000_000
+
+pub type Clocks {
+  nanos_per_tick: Ratio,
+  ticks_per_nano: Ratio,
+  counter_mask: u64,
+  last_reading: u64,
+  pub readonly ticks: Ticks = 0,
+  steady: Nanos = 0,
+  wall: Nanos = 0,
+  boot: Nanos = 0,
+}
+
+// All three clocks start at 0.
+pub fn Clocks.new(limits: Limits, reading: u64) -> Clocks {
+  Clocks {
+    nanos_per_tick: Ratio.new(nanos_per_second, limits.ticks_per_second),
+    ticks_per_nano: Ratio.new(limits.ticks_per_second, nanos_per_second),
+    counter_mask: limits.counter_mask(),
+    last_reading: reading,
+  }
+}
+
+// A clock's time at the latest reading.
+pub fn Clocks.now(self, clock: ClockId) -> Nanos {
+  match clock {
+    :steady => @steady
+    :wall => @wall
+    :boot => @boot
+  }
+}
+
+// The counter has to have made less than a full turn since the last reading.
+pub fn Clocks.update(edit self, reading: u64) {
+  @ticks += (reading -% @last_reading) & @counter_mask
+  @last_reading = reading
+
+  steady = @nanos_per_tick.scale(@ticks) else panic("the steady clock has run for centuries")
+  passed = Int(steady) - @steady
+  @steady += passed
+  @wall += passed
+  @boot += passed
+}
+
+// Returns false, and changes nothing, if the date is after latest_date.
+pub fn Clocks.set_date(edit self, date: Nanos) -> Bool {
+  if date > latest_date { return false }
+  @wall = date
+  true
+}
+
+// Counts on from this reading, whatever the counter did while the machine slept.
+pub fn Clocks.restart_from(edit self, reading: u64) { @last_reading = reading }
+
+// Returns false, and changes nothing, if the sleep would take a clock past latest_date.
+pub fn Clocks.add_sleep(edit self, slept: Nanos) -> Bool {
+  if slept > latest_date - max(@wall, @boot) { return false }
+  @wall += slept
+  @boot += slept
+  true
+}
+
+// The first tick, from now on, at which the steady clock will have gone on by `wait`. It's none if
+// that's too far off for the ticks to count.
+pub fn Clocks.tick_after(self, wait: Nanos) -> Ticks? {
+  if wait == 0 { return @ticks }
+
+  target = u64(@steady) + u64(wait)
+  tick = try @ticks_per_nano.scale(target)
+  if @nanos_per_tick.scale(tick) == target { tick } else { tick.checked_add(1) }
+}

@@ -1,0 +1,46 @@
+import random
+
+fn drain(edit queue: Queue) -> List<Int> {
+  var slots = List<Int>()
+  while queue.first() is some(entry) {
+    expect queue.remove(entry.slot)
+    slots.push(entry.slot)
+  }
+
+  slots
+}
+
+test "entries come out by deadline, and then by serial number" {
+  var queue = Queue.new(4)
+  expect queue.insert(Entry { deadline: 30, serial: 0, slot: 3 })
+  expect queue.insert(Entry { deadline: 10, serial: 1, slot: 2 })
+  expect not queue.insert(Entry { deadline: 10, serial: 2, slot: 1 })
+  expect not queue.insert(Entry { deadline: 20, serial: 3, slot: 0 })
+  expect drain(edit queue) == [2, 1, 0, 3]
+}
+
+// With 120 slots the heap gets four levels, and with 50 deadlines it has many ties.
+test "a queue agrees with a sorted list" (seed: u32) {
+  var rng = random.new(seed), queue = Queue.new(120), model = List<Entry>()
+  for serial in 0..400 {
+    entry = Entry { deadline: rng.below(50), serial, slot: u32(rng.below(120)) }
+    if model.find_where(other => other.slot == entry.slot) is some(at) {
+      if rng.chance(0.4) {
+        expect queue.get(entry.slot) == model[at]
+        expect queue.remove(entry.slot) == (at == 0)
+        _ = model.remove(at)
+      } else {
+        model[0].deadline += entry.deadline
+        queue.postpone_first(model[0].deadline)
+      }
+    } else {
+      expect queue.insert(entry) == model.all(other => other.deadline > entry.deadline)
+      model.push(entry)
+    }
+
+    model.sort_by(other => (other.deadline, other.serial))
+    expect queue.first() == model.first()
+  }
+
+  expect drain(edit queue) == model.map(entry => Int(entry.slot))
+}

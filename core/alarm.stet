@@ -1,0 +1,49 @@
+// Aims the one-shot alarm at a tick, within the hardware's limits.
+
+import ../hardware { Hardware, Limits, Ticks }
+
+// rings_at is the tick that the hardware was last set for, until its interrupt has been handled.
+pub type Alarm { limits: Limits, rings_at: Ticks? = none }
+
+pub fn Alarm.new(limits: Limits) -> Alarm { Alarm { limits } }
+
+// Arranges an interrupt on the tick that's due, or on the way to it. With nothing due, the alarm
+// still has to ring often enough for the core to see each wrap of the counter.
+pub fn Alarm.aim(edit self, now: Ticks, due: Ticks?) {
+  require if due is some(tick) { tick >= now }
+
+  if due is some(tick) {
+    delay = first_delay(tick - now, @limits)
+
+    // Setting it again would only make it later, and a stream of calls could put it off forever.
+    if @rings_at is some(ring) and (ring <= now or tick <= ring <= now + delay) { return }
+    @set(now, delay)
+  } else if @limits.counter_bits < 64 {
+    @set(now, @limits.longest_delay())
+  } else {
+    @stop()  // The clocks would run out before this counter made a full turn.
+  }
+}
+
+pub fn Alarm.stop(edit self) {
+  Hardware.stop_alarm()
+  @rings_at = none
+}
+
+// The next `aim` will set the hardware, whether or not the alarm really rang.
+pub fn Alarm.forget(edit self) { @rings_at = none }
+
+fn Alarm.set(edit self, now: Ticks, delay: Ticks) {
+  Hardware.set_alarm(delay)
+  @rings_at = now + delay
+}
+
+// A long wait takes several alarms in a row. This one is shortened if that's needed to leave each
+// of the others its minimum delay, so that the last of them isn't late.
+fn first_delay(wait: Ticks, limits: Limits) -> Ticks {
+  longest = limits.longest_delay()
+  if wait <= longest { return max(wait, limits.min_delay) }
+
+  later_alarms = (wait - 1) / longest
+  (wait - later_alarms * limits.min_delay).clamp(limits.min_delay, longest)
+}

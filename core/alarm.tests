@@ -1,0 +1,78 @@
+import ../simulator { Board, Simulation }
+
+fn limits_of(min_delay: Ticks, max_delay: Ticks, counter_bits: Int = 16) -> Limits {
+  Limits { ticks_per_second: 1000, counter_bits, min_delay, max_delay }
+}
+
+// The tick of the next interrupt, if there's one within a million.
+fn next_ring() -> Ticks? {
+  if Simulation.wait_for_interrupt(1_000_000) { Simulation.elapsed() } else { none }
+}
+
+// The tick of each interrupt that it takes to reach `due`.
+fn rings_until(due: Ticks, limits: Limits) -> List<Ticks> {
+  with Hardware, Simulation = Board.new(limits) {
+    var alarm = Alarm.new(limits), rings = List<Ticks>()
+    while Simulation.elapsed() < due {
+      alarm.aim(Simulation.elapsed(), due)
+      rings.push(next_ring() else panic("the alarm wasn't set"))
+      alarm.forget()
+    }
+
+    rings
+  }
+}
+
+test "a wait is fitted to the alarm's limits" {
+  expect rings_until(3, limits_of(10, 100)) == [10]
+  expect rings_until(100, limits_of(10, 100)) == [100]
+  expect rings_until(250, limits_of(10, 100)) == [100, 200, 250]
+  expect rings_until(201, limits_of(10, 100)) == [100, 191, 201]
+  expect rings_until(300, limits_of(10, 999, counter_bits: 8)) == [128, 256, 300]
+}
+
+test "a wait takes the fewest alarms, and ends as soon as any could" {
+  for shortest in 0..=6 {
+    for longest in max(shortest, 1)..=8 {
+      for due in 1..=30 {
+        rings = rings_until(u64(due), limits_of(u64(shortest), u64(longest)))
+        expect rings.size == due.ceil_div(longest)
+        expect rings.last() == u64(max(due, rings.size * shortest))
+      }
+    }
+  }
+}
+
+test "with nothing due, it only rings for a counter that can wrap" {
+  (bits, expected) = each((8, some(u64(128))), (32, some(u64(999))), (64, none))
+  limits = limits_of(1, 999, bits)
+  with Hardware, Simulation = Board.new(limits) {
+    var alarm = Alarm.new(limits)
+    alarm.aim(0, 50)
+    alarm.aim(0, none)
+    expect next_ring() == expected
+  }
+}
+
+test "aiming again never puts off an alarm that's due" {
+  limits = limits_of(10, 100)
+  with Hardware, Simulation = Board.new(limits) {
+    var alarm = Alarm.new(limits)
+    while not Simulation.wait_for_interrupt(1) and Simulation.elapsed() < 99 {
+      alarm.aim(Simulation.elapsed(), max(Simulation.elapsed(), 20))
+    }
+
+    expect Simulation.elapsed() == 20 and Hardware.set_alarm.calls.size == 1
+  }
+}
+
+test "the alarm follows a tick that moves" {
+  due: Ticks = each(30, 70)
+  limits = limits_of(10, 100)
+  with Hardware, Simulation = Board.new(limits) {
+    var alarm = Alarm.new(limits)
+    alarm.aim(0, 50)
+    alarm.aim(0, due)
+    expect next_ring() == due
+  }
+}

@@ -1,0 +1,107 @@
+import ./hardware { Ticks }
+import ./simulator { Board, Simulation }
+
+const ms = 1_000_000
+
+// A tick is a millisecond, and the counter wraps after 256 of them.
+const narrow = Limits { ticks_per_second: 1000, counter_bits: 8, min_delay: 3, max_delay: 100 }
+
+with Hardware, Simulation = Board.new(narrow, counter: 250)
+
+// Handles interrupts for this many ticks, and returns each firing with the tick that it came on.
+fn Timers.firings_in(edit self, ticks: Ticks) -> List<(Int, Firing<Tag>)> {
+  end = Simulation.elapsed() + ticks
+  var firings = List<(Int, Firing<Tag>)>()
+  while Simulation.wait_for_interrupt(end - Simulation.elapsed()) {
+    @handle_interrupt(firing => firings.push((Int(Simulation.elapsed()), firing)))
+  }
+
+  firings
+}
+
+// The same, with just the tick and the tag of each firing.
+fn Timers.run(edit self, ticks: Ticks) -> List<(Int, Tag)> {
+  @firings_in(ticks).map(((tick, firing)) => (tick, firing.tag))
+}
+
+test "timers on all three clocks fire on time, across wraps" {
+  var timers = Timers<Char>.new(narrow, 8)
+  _ = timers.start_at(:wall, 1001 * ms, 'c')
+  _ = timers.start_at(:steady, 40 * ms, 'a')
+  expect timers.run(30).is_empty()
+  _ = timers.start_after(:boot, 500 * ms, 'b')
+  expect timers.run(5000) == [(40, 'a'), (530, 'b'), (1001, 'c')]
+}
+
+test "a deadline between two ticks waits for the later one" {
+  var timers = Timers<Char>.new(narrow, 1)
+  timer = timers.start_at(:steady, 10 * ms + 1, 'a')
+  expected = Firing { timer, tag: 'a', deadline: 10 * ms + 1, now: 11 * ms }
+  expect timers.firings_in(99) == [(11, expected)]
+}
+
+test "a deadline in the past fires after the minimum delay" {
+  var timers = Timers<Char>.new(narrow, 1)
+  _ = timers.run(50)
+  _ = timers.start_at(:steady, 0, 'a')
+  expect timers.run(99) == [(53, 'a')]
+}
+
+test "a late interrupt fires the most overdue first, and ties in the order they were started" {
+  var timers = Timers<Char>.new(narrow, 8)
+  _ = timers.start_at(:boot, 20 * ms, 'b')
+  _ = timers.start_at(:steady, 20 * ms, 'c')
+  _ = timers.start_at(:boot, 20 * ms, 'd')
+  _ = timers.start_at(:wall, 10 * ms, 'a')
+  Simulation.stay_busy(60)
+  expect timers.run(0) == [(60, 'a'), (60, 'b'), (60, 'c'), (60, 'd')]
+}
+
+test "the clocks keep time while there are no timers" {
+  var timers = Timers<Char>.new(narrow, 0)
+  _ = timers.run(10_000)
+  expect timers.now(:steady) == 10_000 * ms
+}
+
+test "a canceled timer neither fires nor causes an interrupt" {
+  var timers = Timers<Char>.new(narrow, 2)
+  first = timers.start_at(:steady, 10 * ms, 'a')
+  _ = timers.start_at(:steady, 20 * ms, 'b')
+  expect timers.cancel(first) and not timers.cancel(first)
+  expect not Simulation.wait_for_interrupt(19)
+  expect timers.run(99) == [(20, 'b')]
+}
+
+test "an ended timer's id doesn't reach the timer that takes its slot" {
+  var timers = Timers<Char>.new(narrow, 1)
+  ended = timers.start_after(:steady, 10 * ms, 'a')
+  _ = timers.run(10)
+  current = timers.start_after(:steady, 10 * ms, 'b')
+  expect not timers.cancel(ended) and timers.time_left(ended) is none
+  expect timers.time_left(current) == 10 * ms
+  expect timers.run(99) == [(20, 'b')]
+}
+
+test "a timer that can't be kept is refused" {
+  var timers = Timers<Char>.new(narrow, 1)
+  _ = timers.run(1)
+  expect timers.start_after(:steady, Int.max_value(), 'a') fails :out_of_range
+  far_off = timers.start_at(:steady, Int.max_value(), 'b')
+  expect timers.start_at(:steady, 0, 'c') fails :full
+  expect timers.run(999).is_empty() and timers.cancel(far_off)
+}
+
+test "firings that outlast a turn of the counter lose no time" {
+  var timers = Timers<Char>.new(narrow, 20)
+  for _ in 0..20 { _ = timers.start_at(:steady, 10 * ms, 'a') }
+  expect Simulation.wait_for_interrupt(10)
+  timers.handle_interrupt(_ => Simulation.stay_busy(50))
+  expect timers.now(:steady) == 1010 * ms
+}
+
+test "an interrupt that comes early fires nothing, and the alarm is set again" {
+  var timers = Timers<Char>.new(narrow, 1)
+  _ = timers.start_at(:steady, 10 * ms, 'a')
+  Hardware.set_alarm(5)
+  expect timers.run(99) == [(10, 'a')]
+}

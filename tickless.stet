@@ -9,10 +9,12 @@ pub module
 import ./core/alarm { Alarm }
 import ./core/clocks { Clocks }
 import ./core/queue { Entry, Queue, Slot }
+import ./core/schedule { CatchUp, catch_up }
 import ./hardware { Hardware, Limits }
 
 pub type Nanos = clocks.Nanos
 pub type ClockId = clocks.ClockId
+pub type Period = schedule.Period
 
 // A slot's number has 32 bits.
 pub type Capacity = Int where 0 <= it <= 1 << 32
@@ -23,8 +25,9 @@ pub type TimerId { slot: Slot, serial: Int }
 
 TimerId is Equal
 
-// `deadline` and `now` are times on the timer's clock.
-pub data Firing<Tag: Plain> { timer: TimerId, tag: Tag, deadline: Nanos, now: Nanos }
+// `deadline` and `now` are times on the timer's clock. If later deadlines of a repeating timer have
+// passed too, `missed` counts them, and they get no firings of their own.
+pub data Firing<Tag: Plain> { timer: TimerId, tag: Tag, deadline: Nanos, now: Nanos, missed: Int }
 
 pub type Refusal = full | out_of_range
 
@@ -50,7 +53,7 @@ pub unique type Timers<Tag: Plain> {
 
 // A free slot names the next free one. A pending timer has an entry in its clock's queue.
 type SlotState<Tag: Plain> = free(Slot?) | pending(Timer<Tag>)
-type Timer<Tag: Plain> { serial: Int, clock: ClockId, tag: Tag }
+type Timer<Tag: Plain> { serial: Int, clock: ClockId, period: Period?, tag: Tag }
 
 // Takes over the alarm, and starts each clock at 0. It allocates room for `capacity` pending
 // timers.
@@ -79,26 +82,38 @@ pub fn Timers.now(edit self, clock: ClockId) -> Nanos uses Hardware {
 }
 
 // Starts a timer that fires when the clock reaches the deadline. If it already has, the timer fires
-// at the next interrupt, which comes as soon as the alarm allows.
-pub fn Timers.start_at(edit self, clock: ClockId, deadline: Nanos, tag: Tag) -> TimerId
-    fails Refusal uses Hardware {
+// at the next interrupt, which comes as soon as the alarm allows. With a period, it fires again at
+// each multiple of that after the deadline, until it's canceled.
+pub fn Timers.start_at(
+  edit self,
+  clock: ClockId,
+  deadline: Nanos,
+  tag: Tag,
+  period: Period? = none,
+) -> TimerId fails Refusal uses Hardware {
   slot = @first_free else fail Refusal.full
   :free(next_free) = @slots[slot] else panic("the free list only has free slots")
   serial = @next_serial
   @first_free = next_free
   @next_serial += 1
-  @slots[slot] = :pending(Timer { serial, clock, tag })
+  @slots[slot] = :pending(Timer { serial, clock, period, tag })
 
   is_first = @queues[Int(clock)].insert(Entry { deadline, serial, slot })
   if is_first { @aim_alarm() }
   TimerId { slot, serial }
 }
 
-// Starts a timer that fires when the clock has gone on by `delay`.
-pub fn Timers.start_after(edit self, clock: ClockId, delay: Nanos, tag: Tag) -> TimerId
-    fails Refusal uses Hardware {
+// Starts a timer that fires when the clock has gone on by `delay`, and then once each period if it
+// has one.
+pub fn Timers.start_after(
+  edit self,
+  clock: ClockId,
+  delay: Nanos,
+  tag: Tag,
+  period: Period? = none,
+) -> TimerId fails Refusal uses Hardware {
   deadline = @now(clock).checked_add(delay) else fail Refusal.out_of_range
-  @start_at(clock, deadline, tag)
+  @start_at(clock, deadline, tag, period)
 }
 
 // Returns false if the timer had already ended. Either way, it won't fire after this.
@@ -162,8 +177,19 @@ fn Timers.most_overdue(self, times: Clocks) -> (ClockId, Entry)? {
 fn Timers.expire(edit self, clock: ClockId, entry: Entry, now: Nanos) -> Firing<Tag> {
   Entry { deadline, serial, slot } = entry
   :pending(timer) = @slots[slot] else panic("a queue only has pending timers")
-  _ = @end_timer(clock, slot)
-  Firing { timer: TimerId { slot, serial }, tag: timer.tag, deadline, now }
+  CatchUp { missed, next } = if timer.period is some(period) {
+    catch_up(deadline, period, now)
+  } else {
+    CatchUp { missed: 0, next: none }
+  }
+
+  if next is some(later) {
+    @queues[Int(clock)].postpone_first(later)
+  } else {
+    _ = @end_timer(clock, slot)
+  }
+
+  Firing { timer: TimerId { slot, serial }, tag: timer.tag, deadline, now, missed }
 }
 
 // How long it is until a timer on one of these clocks is due, or none if they have no timers.

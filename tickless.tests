@@ -36,7 +36,7 @@ test "timers on all three clocks fire on time, across wraps" {
 test "a deadline between two ticks waits for the later one" {
   var timers = Timers<Char>.new(narrow, 1)
   timer = timers.start_at(:steady, 10 * ms + 1, 'a')
-  expected = Firing { timer, tag: 'a', deadline: 10 * ms + 1, now: 11 * ms }
+  expected = Firing { timer, tag: 'a', deadline: 10 * ms + 1, now: 11 * ms, missed: 0 }
   expect timers.firings_in(99) == [(11, expected)]
 }
 
@@ -104,4 +104,46 @@ test "an interrupt that comes early fires nothing, and the alarm is set again" {
   _ = timers.start_at(:steady, 10 * ms, 'a')
   Hardware.set_alarm(5)
   expect timers.run(99) == [(10, 'a')]
+}
+
+// The tick, deadline in milliseconds and missed periods of each firing.
+fn Timers.beats_in(edit self, ticks: Ticks) -> List<(Int, Int, Int)> {
+  @firings_in(ticks).map(((tick, firing)) => (tick, firing.deadline / ms, firing.missed))
+}
+
+test "a late repeating timer reports what it missed, and stays on its schedule" {
+  var timers = Timers<Char>.new(narrow, 1)
+  timer = timers.start_after(:steady, 5 * ms, 'a', period: 10 * ms)
+  expect timers.beats_in(20) == [(5, 5, 0), (15, 15, 0)]
+  Simulation.stay_busy(38)
+  expect timers.beats_in(20) == [(58, 25, 3), (65, 65, 0), (75, 75, 0)]
+  expect timers.time_left(timer) == 7 * ms
+  expect timers.cancel(timer) and timers.run(99).is_empty()
+}
+
+test "a period that isn't a whole number of ticks doesn't drift" {
+  var timers = Timers<Char>.new(narrow, 1)
+  _ = timers.start_at(:steady, 0, 'a', period: 16_666_667)
+  beats = timers.beats_in(60_001)
+  expect beats.size == 3601 and beats.last() == (60_001, 60_000, 0)
+}
+
+test "a period below the minimum delay fires once for each interrupt" {
+  var timers = Timers<Char>.new(narrow, 1)
+  _ = timers.start_at(:steady, 1 * ms, 'a', period: 1 * ms)
+  expect timers.beats_in(9) == [(3, 1, 2), (6, 4, 2), (9, 7, 2)]
+}
+
+test "a firing that takes longer than its period doesn't hold up the interrupt forever" {
+  var timers = Timers<Char>.new(narrow, 1)
+  _ = timers.start_at(:steady, 10 * ms, 'a', period: 10 * ms)
+  expect Simulation.wait_for_interrupt(10)
+  timers.handle_interrupt(_ => Simulation.stay_busy(25))
+  expect timers.beats_in(3) == [(38, 20, 1)]
+}
+
+test "a repeating timer ends if no clock could reach its next deadline" {
+  var timers = Timers<Char>.new(narrow, 1)
+  timer = timers.start_at(:steady, 10 * ms, 'a', period: Int.max_value())
+  expect timers.run(99) == [(10, 'a')] and timers.time_left(timer) is none
 }

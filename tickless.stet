@@ -16,6 +16,9 @@ pub type Nanos = clocks.Nanos
 pub type ClockId = clocks.ClockId
 pub type Period = schedule.Period
 
+// The start of the year 2200, which is as far as a clock may jump.
+pub const latest_date: clocks.Nanos = clocks.latest_date
+
 // A slot's number has 32 bits.
 pub type Capacity = Int where 0 <= it <= 1 << 32
 
@@ -81,6 +84,13 @@ pub fn Timers.now(edit self, clock: ClockId) -> Nanos uses Hardware {
   @clocks.now(clock)
 }
 
+// Sets the wall clock. Timers whose deadlines it passes fire at the next interrupt.
+pub fn Timers.set_date(edit self, date: Nanos) fails Refusal uses Hardware {
+  @update_clocks()
+  if not @clocks.set_date(date) { fail Refusal.out_of_range }
+  @aim_alarm()
+}
+
 // Starts a timer that fires when the clock reaches the deadline. If it already has, the timer fires
 // at the next interrupt, which comes as soon as the alarm allows. With a period, it fires again at
 // each multiple of that after the deadline, until it's canceled.
@@ -104,7 +114,8 @@ pub fn Timers.start_at(
 }
 
 // Starts a timer that fires when the clock has gone on by `delay`, and then once each period if it
-// has one.
+// has one. Setting the date mustn't move it, so a delay on the wall clock runs on the boot clock,
+// which differs in nothing else.
 pub fn Timers.start_after(
   edit self,
   clock: ClockId,
@@ -112,8 +123,9 @@ pub fn Timers.start_after(
   tag: Tag,
   period: Period? = none,
 ) -> TimerId fails Refusal uses Hardware {
-  deadline = @now(clock).checked_add(delay) else fail Refusal.out_of_range
-  @start_at(clock, deadline, tag, period)
+  runs_on = if clock is :wall { ClockId.boot } else { clock }
+  deadline = @now(runs_on).checked_add(delay) else fail Refusal.out_of_range
+  @start_at(runs_on, deadline, tag, period)
 }
 
 // Returns false if the timer had already ended. Either way, it won't fire after this.

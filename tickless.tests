@@ -147,3 +147,43 @@ test "a repeating timer ends if no clock could reach its next deadline" {
   timer = timers.start_at(:steady, 10 * ms, 'a', period: Int.max_value())
   expect timers.run(99) == [(10, 'a')] and timers.time_left(timer) is none
 }
+
+test "setting the date moves appointments, and leaves relative sleeps alone" {
+  (date, expected) = each(
+    (1040, [(20, 'w'), (60, 's'), (70, 'r')]),
+    (5000, [(13, 'w'), (60, 's'), (70, 'r')]),
+    (900, [(60, 's'), (70, 'r'), (160, 'w')]),
+  )
+
+  var timers = Timers<Char>.new(narrow, 3)
+  timers.set_date(1000 * ms)
+  _ = timers.start_at(:wall, 1050 * ms, 'w')
+  _ = timers.start_at(:steady, 60 * ms, 's')
+  _ = timers.start_after(:wall, 70 * ms, 'r')
+  _ = timers.run(10)
+  timers.set_date(date * ms)
+  expect timers.run(999) == expected
+}
+
+test "an appointment waits again if the date goes back before its interrupt is handled" {
+  var timers = Timers<Char>.new(narrow, 1)
+  _ = timers.start_at(:wall, 10 * ms, 'w')
+  Simulation.stay_busy(15)
+  timers.set_date(0)
+  expect timers.run(99) == [(25, 'w')]
+}
+
+test "a repeating appointment misses the periods that the date skips, and repeats none" {
+  var timers = Timers<Char>.new(narrow, 1)
+  _ = timers.start_at(:wall, 10 * ms, 'w', period: 10 * ms)
+  timers.set_date(52 * ms)
+  expect timers.beats_in(10) == [(3, 10, 4), (8, 60, 0)]
+  timers.set_date(0)
+  expect timers.beats_in(70) == [(80, 70, 0)]
+}
+
+test "a date that's too late is refused" {
+  var timers = Timers<Char>.new(narrow, 0)
+  expect timers.set_date(latest_date + 1) fails :out_of_range
+  expect timers.now(:wall) == 0
+}

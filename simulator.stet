@@ -15,7 +15,11 @@ pub port Simulation {
   // returns false once they've passed.
   wait_for_interrupt(limit: Ticks) -> Bool
 
-  // The ticks that have really passed, which unlike the counter never wrap.
+  // What a deep sleep does. The alarm and any pending interrupt are lost, and the counter restarts
+  // from this value.
+  cut_power(counter: u64)
+
+  // The ticks that have passed while awake, which unlike the counter never wrap.
   elapsed() readonly -> Ticks
 }
 
@@ -61,6 +65,12 @@ pub Board is Simulation {
   fn wait_for_interrupt(edit self, limit: Ticks) -> Bool {
     if not @is_interrupt_pending { @advance(min(limit, @ticks_until_alarm else limit)) }
     replace(edit @is_interrupt_pending, false)
+  }
+
+  fn cut_power(edit self, counter: u64) {
+    @counter = counter
+    @ticks_until_alarm = none
+    @is_interrupt_pending = false
   }
 
   fn elapsed(self) -> Ticks { @elapsed }

@@ -39,3 +39,10 @@ test "a delay outside the alarm's limits is a bug in the caller" {
     Hardware.set_alarm(delay)
   }) fails _
 }
+
+test "a power cut loses the alarm, and restarts the counter" {
+  Hardware.set_alarm(20)
+  Simulation.stay_busy(each(10, 30))
+  Simulation.cut_power(7)
+  expect Hardware.read_counter() == 7 and not Simulation.wait_for_interrupt(500)
+}

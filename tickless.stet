@@ -17,7 +17,7 @@ pub type ClockId = clocks.ClockId
 pub type Period = schedule.Period
 
 // The start of the year 2200, which is as far as a clock may jump.
-pub const latest_date: clocks.Nanos = clocks.latest_date
+pub const latest_date: Nanos = clocks.latest_date
 
 // A slot's number has 32 bits.
 pub type Capacity = Int where 0 <= it <= 1 << 32
@@ -157,6 +157,25 @@ pub fn Timers.handle_interrupt(edit self, fire: fn(Firing<Tag>)) uses Hardware {
 
   @alarm.forget()
   @aim_alarm()
+}
+
+// Puts the machine to sleep. `power_down` is given the longest that it can sleep without making a
+// timer late, or none if no timer needs it to wake. It returns how long it really took, once the
+// machine is awake again. Meanwhile the counter may stop, start over or wrap any number of times.
+//
+// If that time would take a clock past latest_date, this fails, and runs on without counting it.
+pub fn Timers.sleep(edit self, power_down: fn(Nanos?) -> Nanos) fails Refusal uses Hardware {
+  @alarm.stop()
+  @update_clocks()
+
+  // The steady clock stands still in sleep, so its timers only matter if they're due already.
+  longest = if @shortest_wait([:steady]) == 0 { 0 } else { @shortest_wait([:wall, :boot]) }
+  slept = power_down(longest)
+
+  @clocks.restart_from(Hardware.read_counter())
+  is_counted = @clocks.add_sleep(slept)
+  @aim_alarm()
+  if not is_counted { fail Refusal.out_of_range }
 }
 
 fn Timers.update_clocks(edit self) { @clocks.update(Hardware.read_counter()) }

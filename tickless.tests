@@ -187,3 +187,56 @@ test "a date that's too late is refused" {
   expect timers.set_date(latest_date + 1) fails :out_of_range
   expect timers.now(:wall) == 0
 }
+
+// Sleeps for this long, and returns the longest sleep that the core had asked for.
+fn Timers.sleep_for(edit self, slept: Nanos) -> Nanos? {
+  var asked: Nanos? = none
+  @sleep(longest => {
+    asked = longest
+    Simulation.cut_power(counter: 77)
+    slept
+  })
+
+  asked
+}
+
+test "sleep counts for wall and boot timers, and not for steady ones" {
+  var timers = Timers<Char>.new(narrow, 4)
+  _ = timers.start_after(:steady, 30 * ms, 's')
+  _ = timers.start_after(:wall, 500 * ms, 'r')
+  _ = timers.start_at(:boot, 1050 * ms, 'b')
+  _ = timers.start_at(:wall, 1060 * ms, 'w')
+  _ = timers.run(10)
+  expect timers.sleep_for(1000 * ms) == 490 * ms
+  expect ClockId.all.map(clock => timers.now(clock) / ms) == [10, 1010, 1010]
+  expect timers.run(999) == [(13, 'r'), (30, 's'), (50, 'b'), (60, 'w')]
+}
+
+test "a steady timer only keeps the machine awake once it's due" {
+  var timers = Timers<Char>.new(narrow, 1)
+  _ = timers.start_after(:steady, 30 * ms, 's')
+  expect timers.sleep_for(1000 * ms) is none
+  Simulation.stay_busy(30)
+  expect timers.sleep_for(0) == 0
+  expect timers.run(99) == [(33, 's')]
+}
+
+test "the alarm doesn't disturb a sleep that leaves it powered" {
+  var timers = Timers<Char>.new(narrow, 0)
+  timers.sleep(_ => if Simulation.wait_for_interrupt(1000) { 0 } else { 1000 * ms })
+  expect timers.now(:steady) == 0 and timers.now(:boot) == 1000 * ms
+}
+
+test "a repeating timer reports the periods that were slept through" {
+  var timers = Timers<Char>.new(narrow, 1)
+  _ = timers.start_after(:boot, 10 * ms, 'b', period: 10 * ms)
+  _ = timers.sleep_for(3_600_001 * ms)
+  expect timers.beats_in(9) == [(3, 10, 359_999), (9, 3_600_010, 0)]
+}
+
+test "an impossibly long sleep is refused, and the timers run on" {
+  var timers = Timers<Char>.new(narrow, 1)
+  _ = timers.start_after(:boot, 10 * ms, 'b')
+  expect timers.sleep_for(Int.max_value()) fails :out_of_range
+  expect timers.run(99) == [(10, 'b')]
+}

@@ -1,0 +1,206 @@
+// Runs random histories on both the core and a plain model of the spec, one tick at a time. The
+// model gets its time from the simulator's true count of ticks, and never sees the counter.
+
+import random { Rng }
+import tickless { ClockId, Firing, Nanos, Period, TimerId, Timers }
+import tickless/hardware { Hardware, Limits }
+import tickless/simulator { Board, Simulation }
+
+const capacity = 12
+
+// The wide board is the one that never needs an interrupt just to keep going.
+const wide = Limits {
+  ticks_per_second: 19_200_000,
+  counter_bits: 64,
+  min_delay: 2,
+  max_delay: 1 << 32,
+}
+
+const boards = [
+  wide,
+  Limits { ticks_per_second: 32_768, counter_bits: 6, min_delay: 3, max_delay: 63 },
+  Limits { ticks_per_second: 1_193_182, counter_bits: 16, min_delay: 5, max_delay: 7 },
+  Limits { ticks_per_second: 3, counter_bits: 3, min_delay: 4, max_delay: 4 },
+  Limits { ticks_per_second: 5_400_000_000, counter_bits: 64, min_delay: 0, max_delay: 9 },
+]
+
+// A timer's tag is its position in `ids`.
+data ModelTimer { tag: Int, clock: ClockId, deadline: Int, period: Int? }
+
+type Model {
+  limits: Limits,
+  ids: List<TimerId> = [],
+  pending: List<ModelTimer> = [],
+  slept: Int = 0,
+  date_change: Int = 0,
+  // The tick since which some timer has been due, with no interrupt or sleep in between.
+  overdue_since: Int? = none,
+  // How many ticks in a row interrupts have been masked for.
+  masked: Int = 0,
+}
+
+fn tick() -> Int { Int(Simulation.elapsed()) }
+
+fn Model.nanos(self, ticks: Int) -> Int { ticks * 1_000_000_000 / Int(@limits.ticks_per_second) }
+
+fn Model.now(self, clock: ClockId) -> Int {
+  match clock {
+    :steady => @nanos(tick())
+    :boot => @nanos(tick()) + @slept
+    :wall => @nanos(tick()) + @slept + @date_change
+  }
+}
+
+fn Model.time_left(self, timer: ModelTimer) -> Int { max(timer.deadline - @now(timer.clock), 0) }
+
+fn Model.note_overdue(edit self) {
+  is_overdue = @pending.any(timer => @time_left(timer) == 0)
+  @overdue_since = if is_overdue { @overdue_since else tick() } else { none }
+}
+
+// Walks each schedule one period at a time, and returns the firings that are owed.
+fn Model.fire(edit self) -> List<Firing<Int>> {
+  var firings = List<Firing<Int>>(), remaining = List<ModelTimer>()
+  for timer in @pending {
+    ModelTimer { tag, clock, deadline, period } = timer
+    now = @now(clock)
+    var next = deadline, passed = 0
+    while next <= now and (passed == 0 or period is not none) {
+      next += period else 0
+      passed += 1
+    }
+
+    if passed > 0 {
+      firings.push(Firing { timer: @ids[tag], tag, deadline, now, missed: passed - 1 })
+    }
+
+    if next > now { remaining.push(ModelTimer { ..timer, deadline: next }) }
+  }
+
+  @pending = remaining
+  @overdue_since = none
+  firings.sorted_by(firing => (firing.deadline - firing.now, firing.tag))
+}
+
+// Up to about this many ticks' worth of nanoseconds. Half are whole tens of ticks, to make ties.
+fn Model.some_time(self, edit rng: Rng, ticks: Int) -> Int {
+  if rng.chance(0.5) { @nanos(rng.below(ticks) / 10 * 10) } else { rng.below(@nanos(ticks) + 1) }
+}
+
+fn start(edit timers: Timers<Int>, edit model: Model, edit rng: Rng) {
+  tag = model.ids.size
+  clock = ClockId.all[rng.below(3)]
+  delay = model.some_time(edit rng, 90)
+  period: Period? = if rng.chance(0.3) {
+    model.some_time(edit rng, 60) + model.nanos(1) / 2 + 1
+  } else {
+    none
+  }
+
+  if model.pending.size == capacity {
+    expect timers.start_after(clock, delay, tag, period) fails :full
+  } else if rng.chance(0.5) {
+    deadline = max(model.now(clock) + delay - model.nanos(10), 0)
+    model.ids.push(timers.start_at(clock, deadline, tag, period))
+    model.pending.push(ModelTimer { tag, clock, deadline, period })
+  } else {
+    // A relative sleep counts the same time as its clock, but doesn't see the date change.
+    counted_by = if clock == :steady { ClockId.steady } else { :boot }
+    deadline = model.now(counted_by) + delay
+    model.ids.push(timers.start_after(clock, delay, tag, period))
+    model.pending.push(ModelTimer { tag, clock: counted_by, deadline, period })
+  }
+}
+
+fn cancel(edit timers: Timers<Int>, edit model: Model, edit rng: Rng) {
+  if model.ids.is_empty() { return }
+  tag = if rng.chance(0.7) and rng.choice(model.pending) is some(timer) {
+    timer.tag
+  } else {
+    rng.below(model.ids.size)
+  }
+
+  time_left =
+    model.pending.first_where(timer => timer.tag == tag).map(timer => model.time_left(timer))
+  expect timers.time_left(model.ids[tag]) == time_left
+  expect timers.cancel(model.ids[tag]) == (time_left is not none)
+  model.pending.retain(timer => timer.tag != tag)
+}
+
+fn set_date(edit timers: Timers<Int>, edit model: Model, edit rng: Rng) {
+  date = max(model.now(:wall) + model.some_time(edit rng, 120) - model.nanos(60), 0)
+  timers.set_date(date)
+  model.date_change += date - model.now(:wall)
+}
+
+fn sleep(edit timers: Timers<Int>, edit model: Model, edit rng: Rng) {
+  wakers = model.pending.filter(timer => timer.clock != :steady or model.time_left(timer) == 0)
+  slept = model.some_time(edit rng, 100)
+  var asked: Nanos? = none
+  timers.sleep(longest => {
+    asked = longest
+    Simulation.cut_power(rng.next())
+    slept
+  })
+
+  expect asked == wakers.map(timer => model.time_left(timer)).min()
+  model.slept += slept
+  model.overdue_since = none
+}
+
+// The core is only promised an interrupt within half a turn of the counter, so that limits this.
+fn stay_busy(edit model: Model, ticks: Int) {
+  half_turn = u64(1) << (model.limits.counter_bits - 1)
+  for _ in 0..ticks {
+    if model.masked + 1 >= half_turn { return }
+    model.masked += 1
+    Simulation.stay_busy(1)
+    model.note_overdue()
+  }
+}
+
+fn idle(edit timers: Timers<Int>, edit model: Model, ticks: Int) {
+  model.masked = 0
+  for waited in 0..=ticks {
+    if waited > 0 { Simulation.stay_busy(1) }
+    model.note_overdue()
+    while Simulation.wait_for_interrupt(0) {
+      var firings = List<Firing<Int>>()
+      timers.handle_interrupt(firing => firings.push(firing))
+      expect firings == model.fire()
+
+      // One that was already pending may have been for a timer that's since been canceled.
+      if model.limits == wide and waited > 0 { expect not firings.is_empty() }
+    }
+
+    if model.overdue_since is some(since) { expect tick() - since < model.limits.min_delay }
+  }
+}
+
+fn run_history(limits: Limits, edit rng: Rng) {
+  var timers = Timers<Int>.new(limits, capacity), model = Model { limits }
+  for _ in 0..200 {
+    match rng.below(12) {
+      0..=3 => start(edit timers, edit model, edit rng)
+      4 | 5 => cancel(edit timers, edit model, edit rng)
+      6 => set_date(edit timers, edit model, edit rng)
+      7 => sleep(edit timers, edit model, edit rng)
+      8 => stay_busy(edit model, rng.below(30))
+      else => idle(edit timers, edit model, rng.below(if rng.chance(0.2) { 150 } else { 6 }))
+    }
+
+    model.note_overdue()
+  }
+
+  // Reading a clock reads the counter, and doing that at each step could hide a missed wrap.
+  expect ClockId.all.all(clock => timers.now(clock) == model.now(clock))
+}
+
+test "the core agrees with a plain model" (seed: u32) {
+  var rng = random.new(seed)
+  for limits in boards {
+    with Hardware, Simulation = Board.new(limits, counter: u64.max_value() - u64(rng.below(500))) {
+      run_history(limits, edit rng)
+    }
+  }
+}

@@ -7,7 +7,7 @@ pub type Ticks = u64
 
 pub port Hardware {
   // The counter goes up by one each tick, and wraps to 0. Bits above its width are ignored.
-  read_counter() readonly -> u64
+  read_counter() -> u64
 
   // Raises one interrupt after this many ticks, in place of any alarm that hasn't rung yet.
   set_alarm(delay: Ticks)

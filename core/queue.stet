@@ -61,9 +61,10 @@ pub fn Queue.postpone_first(edit self, deadline: Nanos) {
   @sift_down(0, Entry { ..@entries[0], deadline })
 }
 
-// It doesn't branch, since a processor can't predict the answer.
+// Compares (deadline, serial) as a subtraction with a borrow. It doesn't branch, since a processor
+// can't predict the answer.
 fn Entry.precedes(self, other: Entry) -> Bool {
-  (@deadline < other.deadline) | ((@deadline == other.deadline) & (@serial < other.serial))
+  @deadline - Int(@serial < other.serial) < other.deadline
 }
 
 fn parent_of(position: Size) -> Size {
@@ -96,10 +97,18 @@ fn Queue.sift_down(edit self, start: Size, entry: Entry) {
   @put(hole, entry)
 }
 
-// The position of the earliest entry among a node's children.
+// The position of the earliest entry among a node's children. Every node but one has all four, and
+// they play a knockout with no branches.
 fn Queue.earliest_from(self, first_child: Size) -> Size {
+  if first_child + children <= @size {
+    family = @entries[first_child..first_child + children]
+    left = Int(family[1].precedes(family[0]))
+    right = 2 + Int(family[3].precedes(family[2]))
+    return first_child + left + (right - left) * Int(family[right].precedes(family[left]))
+  }
+
   var earliest = first_child
-  for child in first_child + 1..min(first_child + children, @size) {
+  for child in first_child + 1..@size {
     if @entries[child].precedes(@entries[earliest]) { earliest = child }
   }
 

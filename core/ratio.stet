@@ -9,6 +9,7 @@ pub type Ratio { whole: u64, high: u64, low: u64 }
 
 pub fn Ratio.new(numerator: u64, denominator: u64) -> Ratio {
   require denominator > 0
+  claim result.stands_for(numerator, denominator)
 
   (high, rest) = (numerator % denominator).div_wide(0, denominator)
 
@@ -19,10 +20,52 @@ pub fn Ratio.new(numerator: u64, denominator: u64) -> Ratio {
 
 // Returns n * numerator / denominator, rounded down, or none if that doesn't fit in a u64.
 pub fn Ratio.scale(self, n: u64) -> u64? {
+  claim if result is some(scaled) { scaled == @times(n) } else { @times(n) > u64.max_value() }
+
   // The top 64 bits of the 192-bit product of n and the part after the point.
   middle = n *% @high
   carry = middle +% n.mul_high(@low) < middle
   fraction = n.mul_high(@high) + u64(carry)
+  prove fraction == (n * @high + n * @low / word()) / word()
+  prove fraction == (n * @high * word() + n * @low) / (word() * word())
 
   (try n.checked_mul(@whole)).checked_add(fraction)
+}
+
+pub proof fn scaling_is_exact(n: u64, numerator: u64, denominator: u64) {
+  require denominator > 0
+
+  claim if Ratio.new(numerator, denominator).scale(n) is some(scaled) {
+    scaled == n * numerator / denominator
+  } else {
+    n * numerator / denominator > u64.max_value()
+  }
+
+  rounding_never_shows(n, Ratio.new(numerator, denominator).multiplier(), numerator, denominator)
+}
+
+spec fn word() -> Int { 1 << 64 }
+
+// The fraction, shifted left by 128 bits.
+spec fn Ratio.multiplier(self) -> Int { (@whole * word() + @high) * word() + @low }
+
+spec fn Ratio.times(self, n: Int) -> Int { n * @multiplier() / (word() * word()) }
+
+spec fn Ratio.stands_for(self, numerator: Int, denominator: Int) -> Bool {
+  0 <= @multiplier() * denominator - numerator * word() * word() < denominator
+}
+
+proof fn rounding_never_shows(n: Int, multiplier: Int, numerator: Int, denominator: Int) {
+  require 0 <= n < word(), numerator >= 0, 0 < denominator < word()
+  require 0 <= multiplier * denominator - numerator * word() * word() < denominator
+  claim n * multiplier / (word() * word()) == n * numerator / denominator
+
+  spec one = word() * word()
+  spec error = multiplier * denominator - numerator * one
+  spec quotient = n * numerator / denominator
+  spec remainder = n * numerator % denominator
+  prove 0 <= n * error < one
+  prove (n * multiplier - quotient * one) * denominator == remainder * one + n * error
+  prove 0 <= remainder * one + n * error < one * denominator
+  prove 0 <= n * multiplier - quotient * one < one
 }

@@ -11,6 +11,15 @@ pub fn Alarm.new(limits: Limits) -> Alarm { Alarm { limits } }
 // still has to ring often enough for the core to see each wrap of the counter.
 pub fn Alarm.aim(edit self, now: Ticks, due: Ticks?) {
   require if due is some(tick) { tick >= now }
+  claim before Hardware.set_alarm(delay) { old @limits.min_delay <= delay <= old @limits.max_delay }
+
+  // The alarm can't sleep through a turn of the counter.
+  claim before Hardware.set_alarm(delay) { delay <= 1 << (old @limits.counter_bits - 1) }
+
+  // It isn't set for after the tick that's due, unless the hardware can't ring sooner.
+  claim before Hardware.set_alarm(delay) {
+    if due is some(tick) { now + delay <= tick or delay == old @limits.min_delay }
+  }
 
   if due is some(tick) {
     delay = first_delay(tick - now, @limits)

@@ -4,7 +4,7 @@
 // accumulates, however often the counter is read.
 
 import ../hardware { Limits, Ticks }
-import ./ratio { Ratio }
+import ./ratio { Ratio, scaling_is_exact }
 
 // A clock's reading, or a length of time, in nanoseconds.
 pub type Nanos = Int where it >= 0
@@ -20,6 +20,7 @@ pub const latest_date: Nanos = 7_258_118_400 * nanos_per_second
 const nanos_per_second = 1_000_000_000
 
 pub type Clocks {
+  rate: ProofOnly<u64>,
   nanos_per_tick: Ratio,
   ticks_per_nano: Ratio,
   counter_mask: u64,
@@ -29,10 +30,21 @@ pub type Clocks {
   wall: Nanos = 0,
   boot: Nanos = 0,
 }
+  claim @rate > 0
+  claim @nanos_per_tick.stands_for(nanos_per_second, @rate)
+  claim @ticks_per_nano.stands_for(@rate, nanos_per_second)
+
+  // The steady clock is the exact length of the ticks so far, rounded down to a nanosecond.
+  claim @steady == @length_of(@ticks)
+
+spec fn Clocks.length_of(self, ticks: Int) -> Int { ticks * 1_000_000_000 / @rate }
 
 // All three clocks start at 0.
 pub fn Clocks.new(limits: Limits, reading: u64) -> Clocks {
+  claim result.rate == limits.ticks_per_second
+
   Clocks {
+    rate: proof_only(limits.ticks_per_second),
     nanos_per_tick: Ratio.new(nanos_per_second, limits.ticks_per_second),
     ticks_per_nano: Ratio.new(limits.ticks_per_second, nanos_per_second),
     counter_mask: limits.counter_mask(),
@@ -51,9 +63,14 @@ pub fn Clocks.now(self, clock: ClockId) -> Nanos {
 
 // The counter has to have made less than a full turn since the last reading.
 pub fn Clocks.update(edit self, reading: u64) {
+  // No clock goes backward, and they all go on by the same amount.
+  claim @steady >= old @steady
+  claim @wall - old @wall == @steady - old @steady == @boot - old @boot
+
   @ticks += (reading -% @last_reading) & @counter_mask
   @last_reading = reading
 
+  proof scaling_is_exact(@nanos_per_tick, @ticks, nanos_per_second, @rate)
   steady = @nanos_per_tick.scale(@ticks) else panic("the steady clock has run for centuries")
   passed = Int(steady) - @steady
   @steady += passed
@@ -63,6 +80,9 @@ pub fn Clocks.update(edit self, reading: u64) {
 
 // Returns false, and changes nothing, if the date is after latest_date.
 pub fn Clocks.set_date(edit self, date: Nanos) -> Bool {
+  claim result == (date <= latest_date)
+  claim identical(self, if result { Clocks { ..old self, wall: date } } else { old self })
+
   if date > latest_date { return false }
   @wall = date
   true
@@ -73,6 +93,10 @@ pub fn Clocks.restart_from(edit self, reading: u64) { @last_reading = reading }
 
 // Returns false, and changes nothing, if the sleep would take a clock past latest_date.
 pub fn Clocks.add_sleep(edit self, slept: Nanos) -> Bool {
+  claim result == (old @wall + slept <= latest_date and old @boot + slept <= latest_date)
+  spec counted = if result { slept } else { 0 }
+  claim @steady == old @steady and @wall == old @wall + counted and @boot == old @boot + counted
+
   if slept > latest_date - max(@wall, @boot) { return false }
   @wall += slept
   @boot += slept
@@ -82,9 +106,19 @@ pub fn Clocks.add_sleep(edit self, slept: Nanos) -> Bool {
 // The first tick, from now on, at which the steady clock will have gone on by `wait`. It's none if
 // that's too far off for the ticks to count.
 pub fn Clocks.tick_after(self, wait: Nanos) -> Ticks? {
+  claim if result is some(tick) {
+    tick >= @ticks
+      and @length_of(tick) >= @steady + wait
+      and (tick == @ticks or @length_of(tick - 1) < @steady + wait)
+  } else {
+    @length_of(u64.max_value()) < @steady + wait
+  }
+
   if wait == 0 { return @ticks }
 
   target = u64(@steady) + u64(wait)
+  proof scaling_is_exact(@ticks_per_nano, target, @rate, nanos_per_second)
   tick = try @ticks_per_nano.scale(target)
+  proof scaling_is_exact(@nanos_per_tick, tick, nanos_per_second, @rate)
   if @nanos_per_tick.scale(tick) == target { tick } else { tick.checked_add(1) }
 }

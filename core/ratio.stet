@@ -32,16 +32,12 @@ pub fn Ratio.scale(self, n: u64) -> u64? {
   (try n.checked_mul(@whole)).checked_add(fraction)
 }
 
-pub proof fn scaling_is_exact(n: u64, numerator: u64, denominator: u64) {
-  require denominator > 0
+// With the claims of `new` and `scale`, this says that scaling always equals exact division.
+pub proof fn scaling_is_exact(ratio: Ratio, n: u64, numerator: u64, denominator: u64) {
+  require ratio.stands_for(numerator, denominator)
+  claim ratio.times(n) == n * numerator / denominator
 
-  claim if Ratio.new(numerator, denominator).scale(n) is some(scaled) {
-    scaled == n * numerator / denominator
-  } else {
-    n * numerator / denominator > u64.max_value()
-  }
-
-  rounding_never_shows(n, Ratio.new(numerator, denominator).multiplier(), numerator, denominator)
+  rounding_never_shows(n, ratio.multiplier(), numerator, denominator)
 }
 
 spec fn word() -> Int { 1 << 64 }
@@ -49,9 +45,9 @@ spec fn word() -> Int { 1 << 64 }
 // The fraction, shifted left by 128 bits.
 spec fn Ratio.multiplier(self) -> Int { (@whole * word() + @high) * word() + @low }
 
-spec fn Ratio.times(self, n: Int) -> Int { n * @multiplier() / (word() * word()) }
+pub spec fn Ratio.times(self, n: Int) -> Int { n * @multiplier() / (word() * word()) }
 
-spec fn Ratio.stands_for(self, numerator: Int, denominator: Int) -> Bool {
+pub spec fn Ratio.stands_for(self, numerator: Int, denominator: Int) -> Bool {
   0 <= @multiplier() * denominator - numerator * word() * word() < denominator
 }
 

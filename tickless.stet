@@ -28,9 +28,16 @@ pub type TimerId { slot: Slot, serial: Int }
 
 TimerId is Equal
 
-// `deadline` and `now` are times on the timer's clock. If later deadlines of a repeating timer have
-// passed too, `missed` counts them, and they get no firings of their own.
-pub data Firing<Tag: Plain> { timer: TimerId, tag: Tag, deadline: Nanos, now: Nanos, missed: Int }
+// `deadline` and `now` are times on `clock`. If later deadlines of a repeating timer have passed
+// too, `missed` counts them, and they get no firings of their own.
+pub data Firing<Tag: Plain> {
+  timer: TimerId,
+  tag: Tag,
+  clock: ClockId,
+  deadline: Nanos,
+  now: Nanos,
+  missed: Int,
+}
 
 pub type Refusal = full | out_of_range
 
@@ -150,8 +157,8 @@ pub fn Timers.handle_interrupt(edit self, fire: fn(Firing<Tag>)) uses Hardware {
 
   // Timers that fall due during this call wait for the next, so that it's sure to end.
   at_start = @clocks
-  while @most_overdue(at_start) is some((clock, entry)) {
-    fire(@expire(clock, entry, at_start.now(clock)))
+  while @take_due(at_start) is some(firing) {
+    fire(firing)
     @update_clocks()  // A long run of firings could outlast a turn of the counter.
   }
 
@@ -196,6 +203,11 @@ fn Timers.end_timer(edit self, clock: ClockId, slot: Slot) -> Bool {
 fn Timers.most_overdue(self, times: Clocks) -> (ClockId, Entry)? {
   var found: (ClockId, Entry)? = none, best = (0, Int.max_value())
   for clock in ClockId.all {
+    invariant best.0 <= 0
+    invariant if found is some((on, first)) {
+      @queues[Int(on)].first() == first and first.deadline <= times.now(on)
+    }
+
     entry = @queues[Int(clock)].first() else continue
     rank = (entry.deadline - times.now(clock), entry.serial)
     if rank < best { (found, best) = (some((clock, entry)), rank) }
@@ -204,9 +216,17 @@ fn Timers.most_overdue(self, times: Clocks) -> (ClockId, Entry)? {
   found
 }
 
-// The entry has to be the first in the clock's queue.
-fn Timers.expire(edit self, clock: ClockId, entry: Entry, now: Nanos) -> Firing<Tag> {
-  Entry { deadline, serial, slot } = entry
+// Ends or postpones the most overdue timer, and returns its firing.
+fn Timers.take_due(edit self, times: Clocks) -> Firing<Tag>? {
+  // A firing is for an entry of its own clock's queue, whose deadline that clock has reached.
+  claim if result is some(firing) {
+    (old @queues)[Int(firing.clock)].first()?.deadline == firing.deadline
+      and firing.deadline <= firing.now
+      and firing.now == times.now(firing.clock)
+  }
+
+  (clock, Entry { deadline, serial, slot }) = try @most_overdue(times)
+  now = times.now(clock)
   :pending(timer) = @slots[slot] else panic("a queue only has pending timers")
   CatchUp { missed, next } = if timer.period is some(period) {
     catch_up(deadline, period, now)
@@ -220,7 +240,7 @@ fn Timers.expire(edit self, clock: ClockId, entry: Entry, now: Nanos) -> Firing<
     _ = @end_timer(clock, slot)
   }
 
-  Firing { timer: TimerId { slot, serial }, tag: timer.tag, deadline, now, missed }
+  Firing { timer: TimerId { slot, serial }, tag: timer.tag, clock, deadline, now, missed }
 }
 
 // How long it is until a timer on one of these clocks is due, or none if they have no timers.

@@ -36,7 +36,15 @@ test "timers on all three clocks fire on time, across wraps" {
 test "a deadline between two ticks waits for the later one" {
   var timers = Timers<Char>.new(narrow, 1)
   timer = timers.start_at(:steady, 10 * ms + 1, 'a')
-  expected = Firing { timer, tag: 'a', deadline: 10 * ms + 1, now: 11 * ms, missed: 0 }
+  expected = Firing {
+    timer,
+    tag: 'a',
+    clock: :steady,
+    deadline: 10 * ms + 1,
+    now: 11 * ms,
+    missed: 0,
+  }
+
   expect timers.firings_in(99) == [(11, expected)]
 }
 

@@ -71,7 +71,7 @@ fn Model.fire(edit self) -> List<Firing<Int>> {
     }
 
     if passed > 0 {
-      firings.push(Firing { timer: @ids[tag], tag, deadline, now, missed: passed - 1 })
+      firings.push(Firing { timer: @ids[tag], tag, clock, deadline, now, missed: passed - 1 })
     }
 
     if next > now { remaining.push(ModelTimer { ..timer, deadline: next }) }

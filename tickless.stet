@@ -6,9 +6,10 @@
 
 pub module
 
+import cost
 import ./core/alarm { Alarm }
 import ./core/clocks { Clocks }
-import ./core/queue { Entry, Queue, Slot }
+import ./core/queue { Entry, Queue, Slot, log2 }
 import ./core/schedule { CatchUp, catch_up }
 import ./hardware { Hardware, Limits }
 
@@ -137,6 +138,8 @@ pub fn Timers.start_after(
 
 // Returns false if the timer had already ended. Either way, it won't fire after this.
 pub fn Timers.cancel(edit self, id: TimerId) -> Bool uses Hardware {
+  claim cost.steps() <= 4 * log2((old self).pending_count()) + 10
+
   timer = @pending(id) else return false
   was_first = @end_timer(timer.clock, id.slot)
   if was_first { @aim_alarm() }
@@ -184,6 +187,8 @@ pub fn Timers.sleep(edit self, power_down: fn(Nanos?) -> Nanos) fails Refusal us
   @aim_alarm()
   if not is_counted { fail Refusal.out_of_range }
 }
+
+spec fn Timers.pending_count(self) -> Int { @queues[0].size + @queues[1].size + @queues[2].size }
 
 fn Timers.update_clocks(edit self) { @clocks.update(Hardware.read_counter()) }
 

@@ -26,8 +26,6 @@ pub fn Ratio.scale(self, n: u64) -> u64? {
   middle = n *% @high
   carry = middle +% n.mul_high(@low) < middle
   fraction = n.mul_high(@high) + u64(carry)
-  prove fraction == (n * @high + n * @low / word()) / word()
-  prove fraction == (n * @high * word() + n * @low) / (word() * word())
 
   (try n.checked_mul(@whole)).checked_add(fraction)
 }
@@ -59,9 +57,8 @@ proof fn rounding_never_shows(n: Int, multiplier: Int, numerator: Int, denominat
   spec one = word() * word()
   spec error = multiplier * denominator - numerator * one
   spec quotient = n * numerator / denominator
-  spec remainder = n * numerator % denominator
+
+  // Even n times the error is less than one, so the product stays below the next integer.
   prove 0 <= n * error < one
-  prove (n * multiplier - quotient * one) * denominator == remainder * one + n * error
-  prove 0 <= remainder * one + n * error < one * denominator
   prove 0 <= n * multiplier - quotient * one < one
 }

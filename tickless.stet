@@ -1,4 +1,4 @@
-// A timer core for small kernels. It runs any number of timers, on three clocks, from one wrapping
+// A timer core for small kernels. It runs many timers, on three clocks, from one wrapping
 // counter and one one-shot alarm, and only asks for an interrupt when it needs one.
 //
 // All times are in nanoseconds. The board provides the Hardware port, and calls `handle_interrupt`

@@ -1,0 +1,43 @@
+// A million timers share one 16-bit alarm, and a third of them are canceled.
+
+import random
+import tickless { ClockId, TimerId, Timers }
+import tickless/hardware { Hardware, Limits }
+import tickless/simulator { Board, Simulation }
+
+const limits = Limits {
+  ticks_per_second: 1_000_000,
+  counter_bits: 16,
+  min_delay: 5,
+  max_delay: 65_535,
+}
+
+const count = 1_000_000
+const second = 1_000_000_000
+
+fn main() {
+  with Hardware, Simulation = Board.new(limits) {
+    var timers = Timers<Int>.new(limits, count), rng = random.new(1)
+    deadlines = List.filled_by(count, _ => rng.between(1, 60 * second))
+    var ids = List<TimerId>(), is_owed = List.filled(count, true)
+    for tag, deadline in deadlines {
+      ids.push(timers.start_at(ClockId.all[rng.below(3)], deadline, tag))
+    }
+
+    for tag in 0..count by 3 {
+      if not timers.cancel(ids[tag]) { panic("a timer couldn't be canceled") }
+      is_owed[tag] = false
+    }
+
+    while Simulation.elapsed() <= 61 * limits.ticks_per_second {
+      if not Simulation.wait_for_interrupt(limits.max_delay) { panic("the alarm wasn't set") }
+      now = Int(Simulation.elapsed()) * 1000
+      timers.handle_interrupt(firing => {
+        if not replace(edit is_owed[firing.tag], false) { panic("a timer fired that had ended") }
+        if not 0 <= now - deadlines[firing.tag] < 5000 { panic("a timer wasn't on time") }
+      })
+    }
+
+    if is_owed.has(true) { panic("a timer never fired") }
+  }
+}

@@ -76,3 +76,15 @@ test "the alarm follows a tick that moves" {
     expect next_ring() == due
   }
 }
+
+// On some boards, setting the alarm clears an interrupt that's pending.
+test "an alarm that has rung is left alone until it's handled" {
+  limits = limits_of(10, 100)
+  with Hardware, Simulation = Board.new(limits) {
+    var alarm = Alarm.new(limits)
+    alarm.aim(0, 20)
+    Simulation.stay_busy(30)
+    alarm.aim(30, 30)
+    expect Hardware.set_alarm.calls.size == 1
+  }
+}

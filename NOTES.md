@@ -13,3 +13,16 @@
 5. The clocks neither gain nor lose time, however often the counter wraps. Time asleep counts on the wall and sleep-counting clocks, and not on the steady one.
 6. The alarm is never given a delay that the hardware can't take.
 7. Canceling a timer takes logarithmic time.
+
+## Other rules
+- Timers that fire in one interrupt come most overdue first, across all clocks. Ties go to the one that was started first.
+- A timer whose deadline has already passed fires at the next interrupt, and never inside the call that starts it.
+- A late repeating timer fires once. Its firing has the oldest deadline that it owes, and `missed` counts the later ones that have passed.
+- A relative timer on the wall clock reports its firing on the boot clock.
+- A delay counts from the clock's reading, which moves in whole ticks. So it can end up to a tick sooner than a finer clock would say.
+- An appointment that's due but hasn't fired waits again if the date is set back before its deadline.
+- A steady timer never wakes the machine, but one that's already due limits the sleep to 0.
+- With no timers, the alarm is off if the counter has 64 bits. Otherwise it keeps ringing at its longest delay, or each half turn of the counter if that's shorter.
+- Times are 64-bit nanoseconds, which run out in 2262. So a date, or a sleep, that would take a clock past the start of 2200 is refused with `:out_of_range`. There are no dates before 1970.
+- A delay whose deadline wouldn't fit in 64 bits is refused with `:out_of_range`, and a repeating timer ends when its next deadline wouldn't.
+- An id is only for the core that returned it, and nothing checks that.

@@ -59,12 +59,13 @@ For a real board, provide the three operations of the `Hardware` port in hardwar
 - The step that takes a timer from a clock's queue to fire it only does so once that clock has reached the queued deadline. That timers are queued with the right clock and deadline is only tested.
 - The step that catches up a repeating timer counts exactly the deadlines that have passed, and gives the next one on the same schedule. Storing that deadline and reporting that count are only tested.
 - A wait is turned into the first tick that covers it. Any delay that the alarm is given is within its limits and half a turn of the counter, and is no later than that tick unless it's the minimum delay. That the alarm gets set whenever it should is only tested.
-- Canceling one of n pending timers takes at most 4 log2(n) + 10 steps, where a step is about one pass of a loop, plus the driver's own work.
 
 The proofs are about calls that return, and don't rule out a panic. The compiler also checks that no call but `new` allocates, unless your driver or closure does.
 
 ## What's only tested
 Random histories of starts, cancels, date changes, sleeps and late interrupts are compared, tick by tick, with a plain model on five boards. That checks that no timer is lost, that a canceled one never fires, that the alarm rings within its minimum delay of a timer falling due, that firings come in order, and that setting the date leaves relative sleeps alone. A script runs a million timers through a 16-bit alarm.
+
+Canceling takes logarithmic time. A test checks that it moves at most one entry for each level of the heap, and the benchmark times it.
 
 At run time, a guard panics on a negative time, a period below 1 ns or `Limits` that can't work, and when a clock overflows, as the wall clock does in 2262.
 

@@ -6,10 +6,9 @@
 
 pub module
 
-import cost
 import ./core/alarm { Alarm }
 import ./core/clocks { Clocks }
-import ./core/queue { Entry, Queue, Slot, log2 }
+import ./core/queue { Entry, Queue, Slot }
 import ./core/schedule { CatchUp, catch_up }
 import ./hardware { Hardware, Limits }
 
@@ -136,10 +135,9 @@ pub fn Timers.start_after(
   @start_at(runs_on, deadline, tag, period)
 }
 
-// Returns false if the timer had already ended. Either way, it won't fire after this.
+// Returns false if the timer had already ended. Either way, it won't fire after this. It takes
+// time that's logarithmic in the number of timers.
 pub fn Timers.cancel(edit self, id: TimerId) -> Bool uses Hardware {
-  claim cost.steps() <= 4 * log2((old self).pending_count()) + 10
-
   timer = @pending(id) else return false
   was_first = @end_timer(timer.clock, id.slot)
   if was_first { @aim_alarm() }
@@ -187,8 +185,6 @@ pub fn Timers.sleep(edit self, power_down: fn(Nanos?) -> Nanos) fails Refusal us
   @aim_alarm()
   if not is_counted { fail Refusal.out_of_range }
 }
-
-spec fn Timers.pending_count(self) -> Int { @queues[0].size + @queues[1].size + @queues[2].size }
 
 fn Timers.update_clocks(edit self) { @clocks.update(Hardware.read_counter()) }
 

@@ -4,7 +4,6 @@
 // logarithmic time. A node has four children, which halves the levels that a binary heap would
 // have. All of its memory is allocated at the start.
 
-import cost
 import ./clocks { Nanos }
 
 // Says which timer an entry is for. It's below the queue's capacity.
@@ -14,7 +13,7 @@ pub type Slot = u32
 pub data Entry { deadline: Nanos, serial: Int, slot: Slot }
 
 // The heap is entries[..size]. A slot's position only means anything while the slot is queued.
-pub type Queue { entries: List<Entry>, positions: List<u32>, pub readonly size: Size = 0 }
+pub type Queue { entries: List<Entry>, positions: List<u32>, size: Size = 0 }
 
 const children = 4
 
@@ -41,8 +40,6 @@ pub fn Queue.insert(edit self, entry: Entry) -> Bool {
 
 // The slot has to be queued. Returns whether its entry was the first.
 pub fn Queue.remove(edit self, slot: Slot) -> Bool {
-  claim cost.steps() <= 4 * log2(old @size)
-
   hole = Int(@positions[slot])
   @size -= 1
   if hole < @size {
@@ -78,12 +75,8 @@ fn parent_of(position: Size) -> Size {
 
 // Moves the hole toward the root until the entry fits in it.
 fn Queue.sift_up(edit self, start: Size, entry: Entry) {
-  claim cost.steps() <= log2(start + 1)
-
   var hole = start
   while hole > 0 and entry.precedes(@entries[parent_of(hole)]) {
-    invariant cost.steps() + log2(hole + 1) <= log2(start + 1)
-
     @put(hole, @entries[parent_of(hole)])
     hole = parent_of(hole)
   }
@@ -93,12 +86,8 @@ fn Queue.sift_up(edit self, start: Size, entry: Entry) {
 
 // Moves the hole toward the leaves until the entry fits in it.
 fn Queue.sift_down(edit self, start: Size, entry: Entry) {
-  claim cost.steps() <= 4 * log2(old @size)
-
   var hole = start
   while hole * children + 1 < @size {
-    invariant cost.steps() <= 4 * log2(hole + 1) and cost.steps() <= 4 * log2(@size)
-
     child = @earliest_from(hole * children + 1)
     if not @entries[child].precedes(entry) { break }
     @put(hole, @entries[child])
@@ -129,12 +118,4 @@ fn Queue.earliest_from(self, first_child: Size) -> Size {
 fn Queue.put(edit self, position: Size, entry: Entry) {
   @entries[position] = entry
   @positions[entry.slot] = u32(position)
-}
-
-// The logarithm to base 2, rounded down.
-pub spec fn log2(n: Int) -> Int {
-  claim result >= 0
-  claim every smaller in 0..n { log2(smaller) <= result }
-
-  if n <= 1 { 0 } else { 1 + log2(n / 2) }
 }

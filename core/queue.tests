@@ -44,3 +44,23 @@ test "a queue agrees with a sorted list" (seed: u32) {
 
   expect drain(edit queue) == model.map(entry => Int(entry.slot))
 }
+
+test "a removal moves at most one entry for each level of the heap" {
+  levels = each(1, 3, 5)
+  size = (children.pow(levels) - 1) / (children - 1)
+  var rng = random.new(levels)
+  var queue = Queue.new(size)
+  var slots = List.filled_by(size, slot => u32(slot))
+  for serial, slot in slots {
+    _ = queue.insert(Entry { deadline: rng.below(1000), serial, slot })
+  }
+
+  rng.shuffle(edit slots)
+  for slot in slots {
+    before = copy queue.entries
+    _ = queue.remove(slot)
+    var moved = 0
+    for position, entry in before { moved += Int(entry != queue.entries[position]) }
+    expect moved <= levels
+  }
+}

@@ -1,7 +1,10 @@
+import random
 import ./hardware { Ticks }
 import ./simulator { Board, Simulation }
 
 const ms = 1_000_000
+const day = 86_400_000 * ms
+const today = 1_800_000_000_000 * ms  // A date in January 2027.
 
 // A tick is a millisecond, and the counter wraps after 256 of them.
 const narrow = Limits { ticks_per_second: 1000, counter_bits: 8, min_delay: 3, max_delay: 100 }
@@ -247,4 +250,42 @@ test "an impossibly long sleep is refused, and the timers run on" {
   _ = timers.start_after(:boot, 10 * ms, 'b')
   expect timers.sleep_for(Int.max_value()) fails :out_of_range
   expect timers.run(99) == [(10, 'b')]
+}
+
+test "a daily alarm rings once a day" {
+  var timers = Timers<Char>.new(narrow, 1)
+  timers.set_date(today)
+  _ = timers.start_at(:wall, today + day, 'w', period: day)
+  for days in 1..=3 {
+    expect timers.sleep_for(day - 10 * ms) == day
+    expect timers.beats_in(10) == [(10 * days, (today + days * day) / ms, 0)]
+  }
+}
+
+test "a fast timer reports each period that's skipped when the date is first set" {
+  var timers = Timers<Char>.new(narrow, 1)
+  _ = timers.start_at(:wall, 10 * ms, 'w', period: 10 * ms)
+  timers.set_date(today)
+  expect timers.beats_in(10) == [(3, 10, 179_999_999_999), (10, today / ms + 10, 0)]
+}
+
+// The date is built from the answer, so the test doesn't share the code's division.
+test "periods and missed counts of every size are kept exactly" (seed: u32) {
+  var rng = random.new(seed), timers = Timers<Char>.new(narrow, 1)
+  for period_bits in 0..=61 {
+    for missed_bits in 0..=61 - period_bits {
+      period = (1 << period_bits) + rng.below(1 << period_bits)
+      missed = rng.below(1 << missed_bits)
+      deadline = rng.below(today)
+      late = rng.below(period)
+      now = deadline + missed * period + late
+
+      timer = timers.start_at(:wall, deadline, 'w', period)
+      timers.set_date(now)
+      var firings = List<Firing<Char>>()
+      timers.handle_interrupt(firing => firings.push(firing))
+      expect firings == [Firing { timer, tag: 'w', clock: :wall, deadline, now, missed }]
+      expect timers.time_left(timer) == period - late and timers.cancel(timer)
+    }
+  }
 }

@@ -74,6 +74,24 @@ test "the clocks keep time while there are no timers" {
   expect timers.now(:steady) == 10_000 * ms
 }
 
+test "a counter of any width keeps time through its wraps while there are no timers" {
+  counter_bits = each(1..=63)
+  limits = Limits {
+    ticks_per_second: 4_000_000_000,
+    counter_bits,
+    min_delay: 1,
+    max_delay: u64.max_value(),
+  }
+
+  // Three turns of the widest counter would be more ticks than the core can count.
+  ticks = u64(3) << min(counter_bits, 62)
+  with Hardware, Simulation = Board.new(limits, counter: u64.max_value()) {
+    var timers = Timers<Char>.new(limits, 0)
+    _ = timers.run(ticks)
+    expect timers.now(:steady) == ticks / 4
+  }
+}
+
 test "a canceled timer neither fires nor causes an interrupt" {
   var timers = Timers<Char>.new(narrow, 2)
   first = timers.start_at(:steady, 10 * ms, 'a')

@@ -3,7 +3,8 @@
 import ../hardware { Hardware, Limits, Ticks }
 
 // rings_at is the tick that the hardware was last set for, until its interrupt has been handled.
-pub type Alarm { limits: Limits, rings_at: Ticks? = none }
+// After a long delay, that can be beyond the last tick that a Ticks holds.
+pub type Alarm { limits: Limits, rings_at: i128? = none }
 
 pub fn Alarm.new(limits: Limits) -> Alarm { Alarm { limits } }
 
@@ -25,7 +26,7 @@ pub fn Alarm.aim(edit self, now: Ticks, due: Ticks?) {
     delay = first_delay(tick - now, @limits)
 
     // Setting it again would only make it later, and a stream of calls could put it off forever.
-    if @rings_at is some(ring) and (ring <= now or tick <= ring <= now + delay) { return }
+    if @rings_at is some(ring) and (ring <= now or tick <= ring <= i128(now) + delay) { return }
     @set(now, delay)
   } else if @limits.counter_bits < 64 {
     @set(now, @limits.longest_delay())
@@ -44,7 +45,7 @@ pub fn Alarm.forget(edit self) { @rings_at = none }
 
 fn Alarm.set(edit self, now: Ticks, delay: Ticks) {
   Hardware.set_alarm(delay)
-  @rings_at = now + delay
+  @rings_at = i128(now) + delay
 }
 
 // A long wait takes several alarms in a row. This one is shortened if that's needed to leave each

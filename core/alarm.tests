@@ -44,7 +44,8 @@ test "a wait takes the fewest alarms, and ends as soon as any could" {
 }
 
 test "with nothing due, it only rings for a counter that can wrap" {
-  (bits, expected) = each((8, some(u64(128))), (32, some(u64(999))), (64, none))
+  bits = each(1..=64)
+  expected: Ticks? = if bits < 64 { min(u64(1) << (bits - 1), 999) } else { none }
   limits = limits_of(1, 999, bits)
   with Hardware, Simulation = Board.new(limits) {
     var alarm = Alarm.new(limits)
@@ -86,5 +87,17 @@ test "an alarm that has rung is left alone until it's handled" {
     Simulation.stay_busy(30)
     alarm.aim(30, 30)
     expect Hardware.set_alarm.calls.size == 1
+  }
+}
+
+test "the alarm can be aimed past the last tick that the core can count" {
+  now = u64.max_value() - 5
+  due: Ticks? = each(none, some(now))
+  limits = limits_of(10, 10)
+  with Hardware, Simulation = Board.new(limits) {
+    var alarm = Alarm.new(limits)
+    alarm.aim(now, due)
+    alarm.aim(now, due)
+    expect next_ring() == 10
   }
 }

@@ -19,18 +19,28 @@ test "entries come out by deadline, and then by serial number" {
   expect drain(edit queue) == [2, 1, 0, 3]
 }
 
+test "a deadline that's a nanosecond sooner comes first, however large it is" {
+  later = each(Int.max_value(), 1_800_000_000_000_000_001, (1 << 53) + 1, 1 << 32, 1)
+  var queue = Queue.new(2)
+  _ = queue.insert(Entry { deadline: later, serial: 0, slot: 0 })
+  expect queue.insert(Entry { deadline: later - 1, serial: 1, slot: 1 })
+  expect drain(edit queue) == [1, 0]
+}
+
 // With 120 slots the heap gets four levels, and with 50 deadlines it has many ties.
 test "a queue agrees with a sorted list" (seed: u32) {
+  start = each(0, 1 << 62)
   var rng = random.new(seed), queue = Queue.new(120), model = List<Entry>()
-  for serial in 0..400 {
-    entry = Entry { deadline: rng.below(50), serial, slot: u32(rng.below(120)) }
+  for serial in start..start + 400 {
+    delay = rng.below(50)
+    entry = Entry { deadline: start + delay, serial, slot: u32(rng.below(120)) }
     if model.find_where(other => other.slot == entry.slot) is some(at) {
       if rng.chance(0.4) {
         expect queue.get(entry.slot) == model[at]
         expect queue.remove(entry.slot) == (at == 0)
         _ = model.remove(at)
       } else {
-        model[0].deadline += entry.deadline
+        model[0].deadline += delay
         queue.postpone_first(model[0].deadline)
       }
     } else {

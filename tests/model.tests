@@ -7,6 +7,7 @@ import tickless/hardware { Hardware, Limits }
 import tickless/simulator { Board, Simulation }
 
 const capacity = 12
+const century = 3_155_760_000 * 1_000_000_000
 
 // The wide board is the one that never needs an interrupt just to keep going.
 const wide = Limits {
@@ -22,6 +23,7 @@ const boards = [
   Limits { ticks_per_second: 1_193_182, counter_bits: 16, min_delay: 5, max_delay: 7 },
   Limits { ticks_per_second: 3, counter_bits: 3, min_delay: 4, max_delay: 4 },
   Limits { ticks_per_second: 5_400_000_000, counter_bits: 64, min_delay: 0, max_delay: 9 },
+  Limits { ticks_per_second: 1_000_000_000, counter_bits: 40, min_delay: 2, max_delay: 1 << 40 },
 ]
 
 // A timer's tag is its position in `ids`.
@@ -177,8 +179,20 @@ fn idle(edit timers: Timers<Int>, edit model: Model, ticks: Int) {
   }
 }
 
-fn run_history(limits: Limits, edit rng: Rng) {
+// Moves the boot and wall clocks to where neighboring times differ only in their last bits.
+fn skip_decades(edit timers: Timers<Int>, edit model: Model, edit rng: Rng) {
+  slept = rng.below(century)
+  timers.sleep(_ => slept)
+  model.slept += slept
+
+  date = rng.below(2 * century)
+  timers.set_date(date)
+  model.date_change += date - model.now(:wall)
+}
+
+fn run_history(limits: Limits, is_long_after_boot: Bool, edit rng: Rng) {
   var timers = Timers<Int>.new(limits, capacity), model = Model { limits }
+  if is_long_after_boot { skip_decades(edit timers, edit model, edit rng) }
   for _ in 0..200 {
     match rng.below(12) {
       0..=3 => start(edit timers, edit model, edit rng)
@@ -197,10 +211,11 @@ fn run_history(limits: Limits, edit rng: Rng) {
 }
 
 test "the core agrees with a plain model" (seed: u32) {
+  is_long_after_boot = each(false, true)
   var rng = random.new(seed)
   for limits in boards {
     with Hardware, Simulation = Board.new(limits, counter: u64.max_value() - u64(rng.below(500))) {
-      run_history(limits, edit rng)
+      run_history(limits, is_long_after_boot, edit rng)
     }
   }
 }

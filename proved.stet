@@ -1,7 +1,7 @@
-// This file is only here for its claim, and the package's users can't import it.
+// This file is only here for its claims, and the package's users can't import it.
 
-import ./hardware { Hardware }
-import ./simulator { Board }
+import ./hardware { Hardware, Limits, Ticks }
+import ./simulator { Board, Simulation }
 import ./tickless { ClockId, Nanos, Period, Timers }
 
 // Makes each call that the core has, apart from `new`. The claim is here and not on those methods,
@@ -22,4 +22,41 @@ pub fn make_every_call(
     timers.handle_interrupt(_ => {})
     timers.sleep(_ => time)
   }
+}
+
+// The clocks show the exact time that has passed on a board, however often its counter wraps, so
+// long as they're read within each turn.
+pub fn keep_time(limits: Limits, counter: u64, gaps: [Ticks], clock: ClockId) -> Nanos {
+  proved require every gap in gaps { gap < 1 << limits.counter_bits }
+  claim result == gaps.sum() * 1_000_000_000 / limits.ticks_per_second
+
+  var board = Board.new(limits, counter)
+  var timers = with Hardware = edit board { Timers<Int>.new(limits, 0) }
+  var now: Nanos = 0
+  for done, gap in gaps {
+    invariant board.limits == limits and timers.clocks.counter_bits == limits.counter_bits
+    invariant timers.clocks.rate == limits.ticks_per_second
+    invariant timers.clocks.last_reading == board.counter & limits.counter_mask()
+    invariant timers.clocks.ticks == gaps[..done].sum()
+    invariant now == timers.clocks.now(clock) == timers.clocks.now(:steady)
+
+    spec before = timers.clocks
+    proof wraps_with_its_mask(limits, board.counter, gap)
+    with Hardware, Simulation = edit board {
+      Simulation.stay_busy(gap)
+      now = timers.now(clock)
+    }
+
+    spec turn = 1 << before.counter_bits
+    prove (before.last_reading + gap) % turn == timers.clocks.last_reading % turn
+    prove timers.clocks.ticks == before.ticks + gap
+  }
+
+  now
+}
+
+proof fn wraps_with_its_mask(limits: Limits, counter: u64, gap: Ticks) {
+  spec turn = 1 << limits.counter_bits
+  spec mask = limits.counter_mask()
+  claim ((counter & mask) + gap) % turn == ((counter +% gap) & mask) % turn
 }

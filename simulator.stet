@@ -24,8 +24,8 @@ pub port Simulation {
 }
 
 pub type Board {
-  limits: Limits,
-  counter: u64,
+  internal readonly limits: Limits,
+  internal readonly counter: u64,
   elapsed: Ticks = 0,
   ticks_until_alarm: Ticks? = none,
   is_interrupt_pending: Bool = false,

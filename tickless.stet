@@ -53,7 +53,7 @@ Refusal is Shown {
 // Each timer has a Tag of the caller's, such as the number of the task that's waiting for it. The
 // core is unique because two copies would fight over the alarm.
 pub unique type Timers<Tag: Plain> {
-  clocks: Clocks,
+  internal readonly clocks: Clocks,
   alarm: Alarm,
   queues: [Queue; 3],
   slots: List<SlotState<Tag>>,

@@ -20,31 +20,36 @@ pub const latest_date: Nanos = 7_258_118_400 * nanos_per_second
 const nanos_per_second = 1_000_000_000
 
 pub type Clocks {
-  rate: ProofOnly<u64>,
+  pub readonly rate: ProofOnly<u64>,
+  pub readonly counter_bits: ProofOnly<Int>,
   nanos_per_tick: Ratio,
   ticks_per_nano: Ratio,
   counter_mask: u64,
-  last_reading: u64,
+  pub readonly last_reading: u64,
   pub readonly ticks: Ticks = 0,
   steady: Nanos = 0,
   wall: Nanos = 0,
   boot: Nanos = 0,
 }
   claim @rate > 0
+  claim 1 <= @counter_bits <= 64 and @counter_mask == (1 << @counter_bits) - 1
   claim @nanos_per_tick.stands_for(nanos_per_second, @rate)
   claim @ticks_per_nano.stands_for(@rate, nanos_per_second)
 
   // The steady clock is the exact length of the ticks so far, rounded down to a nanosecond.
   claim @steady == @length_of(@ticks)
 
-spec fn Clocks.length_of(self, ticks: Int) -> Int { ticks * 1_000_000_000 / @rate }
+pub spec fn Clocks.length_of(self, ticks: Int) -> Int { ticks * 1_000_000_000 / @rate }
 
 // All three clocks start at 0.
 pub fn Clocks.new(limits: Limits, reading: u64) -> Clocks {
-  claim result.rate == limits.ticks_per_second
+  claim result.rate == limits.ticks_per_second and result.counter_bits == limits.counter_bits
+  claim result.ticks == 0 and result.last_reading == reading
+  claim every clock: ClockId { result.now(clock) == 0 }
 
   Clocks {
     rate: proof_only(limits.ticks_per_second),
+    counter_bits: proof_only(limits.counter_bits),
     nanos_per_tick: Ratio.new(nanos_per_second, limits.ticks_per_second),
     ticks_per_nano: Ratio.new(limits.ticks_per_second, nanos_per_second),
     counter_mask: limits.counter_mask(),
@@ -66,6 +71,15 @@ pub fn Clocks.update(edit self, reading: u64) {
   // No clock goes backward, and they all go on by the same amount.
   claim @steady >= old @steady
   claim @wall - old @wall == @steady - old @steady == @boot - old @boot
+
+  // The ticks that really passed are counted, whether or not the counter wrapped among them.
+  spec turn = 1 << old @counter_bits
+  claim every passed in 0..turn {
+    if (old @last_reading + passed) % turn == reading % turn { @ticks == old @ticks + passed }
+  }
+
+  claim if reading == old @last_reading { identical(self, old self) }
+  claim @last_reading == reading
 
   @ticks += (reading -% @last_reading) & @counter_mask
   @last_reading = reading
@@ -89,7 +103,11 @@ pub fn Clocks.set_date(edit self, date: Nanos) -> Bool {
 }
 
 // Counts on from this reading, whatever the counter did while the machine slept.
-pub fn Clocks.restart_from(edit self, reading: u64) { @last_reading = reading }
+pub fn Clocks.restart_from(edit self, reading: u64) {
+  claim identical(self, Clocks { ..old self, last_reading: reading })
+
+  @last_reading = reading
+}
 
 // Returns false, and changes nothing, if the sleep would take a clock past latest_date.
 pub fn Clocks.add_sleep(edit self, slept: Nanos) -> Bool {

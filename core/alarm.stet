@@ -4,7 +4,8 @@ import ../hardware { Hardware, Limits, Ticks }
 
 // rings_at is the tick that the hardware was last set for, until its interrupt has been handled.
 // After a long delay, that can be beyond the last tick that a Ticks holds.
-pub type Alarm { limits: Limits, rings_at: i128? = none }
+pub type Alarm { pub readonly limits: Limits, pub readonly rings_at: i128? = none }
+  claim every method { @limits == old @limits }
 
 pub fn Alarm.new(limits: Limits) -> Alarm { Alarm { limits } }
 
@@ -21,6 +22,24 @@ pub fn Alarm.aim(edit self, now: Ticks, due: Ticks?) {
   claim before Hardware.set_alarm(delay) {
     if due is some(tick) { now + delay <= tick or delay == old @limits.min_delay }
   }
+
+  // It's only off if nothing is due and the counter has 64 bits, and otherwise it rings in time.
+  claim (@rings_at is none) == (due is none and @limits.counter_bits == 64)
+  claim if @rings_at is some(ring) { ring <= now + (1 << (@limits.counter_bits - 1)) }
+  claim if due is some(tick) and @rings_at is some(ring) {
+    ring <= max(tick, now + @limits.min_delay)
+  }
+
+  // Once the tick has come, no number of calls can put the alarm off.
+  claim if due == now and old @rings_at is some(earlier) and @rings_at is some(ring) {
+    ring <= earlier
+  }
+
+  // rings_at is what the hardware was told.
+  claim Hardware.set_alarm.calls.size <= 1
+  claim every Hardware.set_alarm(delay) returned _ { @rings_at == now + delay }
+  claim (Hardware.stop_alarm called) == (@rings_at is none)
+  claim Hardware.set_alarm called or @rings_at is none or @rings_at == old @rings_at
 
   if due is some(tick) {
     delay = first_delay(tick - now, @limits)

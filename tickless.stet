@@ -60,10 +60,22 @@ pub unique type Timers<Tag: Plain> {
   first_free: Slot?,
   next_serial: Int = 0,
 }
+  claim every clock: ClockId { @queues[Int(clock)].is_valid() }
+
+  // A pending timer has an entry in its own clock's queue, and there are no other entries.
+  claim every clock: ClockId {
+    every slot: Slot {
+      @queues[Int(clock)].entry_of(slot)?.serial == serial_on(clock, @slots.get(slot))
+    }
+  }
 
 // A free slot names the next free one. A pending timer has an entry in its clock's queue.
 type SlotState<Tag: Plain> = free(Slot?) | pending(Timer<Tag>)
 type Timer<Tag: Plain> { serial: Int, clock: ClockId, period: Period?, tag: Tag }
+
+spec fn serial_on<Tag: Plain>(clock: ClockId, state: SlotState<Tag>?) -> Int? {
+  if state is some(:pending(timer)) and timer.clock == clock { timer.serial } else { none }
+}
 
 // Takes over the alarm, and starts each clock at 0. It allocates room for `capacity` pending
 // timers.
@@ -195,6 +207,8 @@ fn Timers.pending(self, id: TimerId) -> Timer<Tag>? {
 
 // Returns whether the timer was the first in its queue.
 fn Timers.end_timer(edit self, clock: ClockId, slot: Slot) -> Bool {
+  proved require serial_on(clock, @slots.get(slot)) is not none
+
   @slots[slot] = :free(@first_free)
   @first_free = slot
   @queues[Int(clock)].remove(slot)

@@ -4,20 +4,53 @@
 // logarithmic time. A node has four children, which halves the levels that a binary heap would
 // have. All of its memory is allocated at the start.
 
+part queue_proofs
+
 import ./clocks { Nanos }
 
 // Says which timer an entry is for. It's below the queue's capacity.
 pub type Slot = u32
 
-// Of two entries with the same deadline, the one with the lower serial number comes first.
 pub data Entry { deadline: Nanos, serial: Int, slot: Slot }
+
+// Of two entries with the same deadline, the one with the lower serial number comes first.
+pub spec fn Entry.is_before(self, other: Entry) -> Bool {
+  @deadline < other.deadline or (@deadline == other.deadline and @serial < other.serial)
+}
 
 // The heap is entries[..size]. A slot's position only means anything while the slot is queued.
 pub type Queue { entries: List<Entry>, positions: List<u32>, size: Size = 0 }
 
 const children = 4
 
+spec fn parent(position: Int) -> Int { (position - 1) / 4 }
+
+// Each entry is where its slot says, and none comes before its parent.
+pub spec fn Queue.is_valid(self) -> Bool {
+  opaque
+  @size <= @entries.size
+    and (every i in 0..@size { @positions.get(@entries[i].slot) == i })
+    and every i in 1..@size { not @entries[i].is_before(@entries[parent(i)]) }
+}
+
+// What the queue holds for a slot. The claims describe a queue by this alone.
+pub spec fn Queue.entry_of(self, slot: Slot) -> Entry? {
+  opaque
+  position = try @positions.get(slot)
+  entry = try @entries.get(position)
+  if position < @size and entry.slot == slot { entry } else { none }
+}
+
+// Whether this is `before`, with only this slot's entry changed.
+pub spec fn Queue.is_changed_from(self, before: Queue, changed: Slot, entry: Entry?) -> Bool {
+  every slot: Slot {
+    @entry_of(slot) == if slot == changed { entry } else { before.entry_of(slot) }
+  }
+}
+
 pub fn Queue.new(capacity: Size) -> Queue {
+  claim result.is_valid() and every slot: Slot { result.entry_of(slot) is none }
+
   Queue {
     entries: List.filled(capacity, Entry { deadline: 0, serial: 0, slot: 0 }),
     positions: List.filled(capacity, u32(0)),
@@ -25,21 +58,47 @@ pub fn Queue.new(capacity: Size) -> Queue {
 }
 
 pub fn Queue.first(self) -> Entry? {
+  claim if @is_valid() and result is some(first) { @entry_of(first.slot) == first }
+  claim every slot: Slot {
+    if @is_valid() and @entry_of(slot) is some(entry) {
+      result is some(first) and not entry.is_before(first)
+    }
+  }
+
+  prove every position in 0..@size {
+    if @is_valid() { not @entries[position].is_before(@entries[0]) }
+  } by {
+    if @is_valid() { root_is_before(self, position) }
+  }
+
   if @size > 0 { @entries[0] } else { none }
 }
 
-// The slot has to be queued.
-pub fn Queue.get(self, slot: Slot) -> Entry { @entries[@positions[slot]] }
+pub fn Queue.get(self, slot: Slot) -> Entry {
+  proved require @entry_of(slot) is not none
+  claim result == @entry_of(slot)
 
-// The entry's slot mustn't be queued already. Returns whether the entry is now the first.
+  @entries[@positions[slot]]
+}
+
+// Returns whether the entry is now the first.
 pub fn Queue.insert(edit self, entry: Entry) -> Bool {
+  require @size < @entries.size
+  proved require @is_valid() and @entry_of(entry.slot) is none
+  claim @is_valid() and @is_changed_from(old self, entry.slot, entry)
+  claim result == (@first() == entry)
+
   @size += 1
   @sift_up(@size - 1, entry)
   @positions[entry.slot] == 0
 }
 
-// The slot has to be queued. Returns whether its entry was the first.
+// Returns whether the slot's entry was the first.
 pub fn Queue.remove(edit self, slot: Slot) -> Bool {
+  proved require @is_valid() and @entry_of(slot) is not none
+  claim @is_valid() and @is_changed_from(old self, slot, none)
+  claim result == ((old self).first()?.slot == slot)
+
   hole = Int(@positions[slot])
   @size -= 1
   if hole < @size {
@@ -57,6 +116,10 @@ pub fn Queue.remove(edit self, slot: Slot) -> Bool {
 // Gives the first entry another deadline.
 pub fn Queue.postpone_first(edit self, deadline: Nanos) {
   require @size > 0
+  proved require @is_valid()
+  claim (old self).first() is some(first)
+    and @is_changed_from(old self, first.slot, Entry { ..first, deadline })
+  claim @is_valid()
 
   @sift_down(0, Entry { ..@entries[0], deadline })
 }
@@ -64,6 +127,8 @@ pub fn Queue.postpone_first(edit self, deadline: Nanos) {
 // Compares (deadline, serial) as a subtraction with a borrow. It doesn't branch, since a processor
 // can't predict the answer.
 fn Entry.precedes(self, other: Entry) -> Bool {
+  claim result == @is_before(other)
+
   @deadline - Int(@serial < other.serial) < other.deadline
 }
 
@@ -75,8 +140,17 @@ fn parent_of(position: Size) -> Size {
 
 // Moves the hole toward the root until the entry fits in it.
 fn Queue.sift_up(edit self, start: Size, entry: Entry) {
+  proved require @is_valid_around(start) and @fits_above_children(start, entry)
+  proved require @entry_outside(start, entry.slot) is none
+  claim @is_valid() and @is_filled_from(old self, start, entry)
+
   var hole = start
   while hole > 0 and entry.precedes(@entries[parent_of(hole)]) {
+    invariant @is_valid_around(hole) and @fits_above_children(hole, entry)
+    invariant every slot: Slot {
+      @entry_outside(hole, slot) == (old self).entry_outside(start, slot)
+    }
+
     @put(hole, @entries[parent_of(hole)])
     hole = parent_of(hole)
   }
@@ -86,8 +160,17 @@ fn Queue.sift_up(edit self, start: Size, entry: Entry) {
 
 // Moves the hole toward the leaves until the entry fits in it.
 fn Queue.sift_down(edit self, start: Size, entry: Entry) {
+  proved require @is_valid_around(start) and @fits_below_parent(start, entry)
+  proved require @entry_outside(start, entry.slot) is none
+  claim @is_valid() and @is_filled_from(old self, start, entry)
+
   var hole = start
   while hole * children + 1 < @size {
+    invariant @is_valid_around(hole) and @fits_below_parent(hole, entry)
+    invariant every slot: Slot {
+      @entry_outside(hole, slot) == (old self).entry_outside(start, slot)
+    }
+
     child = @earliest_from(hole * children + 1)
     if not @entries[child].precedes(entry) { break }
     @put(hole, @entries[child])
@@ -100,6 +183,11 @@ fn Queue.sift_down(edit self, start: Size, entry: Entry) {
 // The position of the earliest entry among a node's children. Every node but one has all four, and
 // they play a knockout with no branches.
 fn Queue.earliest_from(self, first_child: Size) -> Size {
+  proved require first_child < @size <= @entries.size
+  spec end = min(first_child + 4, @size)
+  claim first_child <= result < end
+  claim every child in first_child..end { not @entries[child].is_before(@entries[result]) }
+
   if first_child + children <= @size {
     family = @entries[first_child..first_child + children]
     left = Int(family[1].precedes(family[0]))

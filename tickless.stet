@@ -6,6 +6,8 @@
 
 pub module
 
+part terms
+
 import ./core/alarm { Alarm }
 import ./core/clocks { Clocks }
 import ./core/queue { Entry, Queue, Slot }
@@ -58,6 +60,7 @@ pub unique type Timers<Tag: Plain> {
   queues: [Queue; 3],
   slots: List<SlotState<Tag>>,
   first_free: Slot?,
+  free_slots: ProofOnly<List<Int>>,
   next_serial: Int = 0,
 }
   claim every clock: ClockId { @queues[Int(clock)].is_valid() }
@@ -69,17 +72,32 @@ pub unique type Timers<Tag: Plain> {
     }
   }
 
+  claim every state in @slots {
+    if state is :pending(timer) { timer.serial < @next_serial }
+  }
+
+  // The links go through each free slot once, so no room is ever lost.
+  claim links_agree(@slots, @first_free, @free_slots)
+
+  // A timer that has ended never comes back, even when its slot is used again.
+  claim every pub method {
+    every id: TimerId {
+      if (old self).has_ended(id) { @has_ended(id) }
+    }
+  }
+
+  // Nothing but a new date or a sleep moves one clock against another.
+  claim every method except [set_date, sleep] { @clocks.has_run_on_from(old @clocks) }
+
 // A free slot names the next free one. A pending timer has an entry in its clock's queue.
 type SlotState<Tag: Plain> = free(Slot?) | pending(Timer<Tag>)
 type Timer<Tag: Plain> { serial: Int, clock: ClockId, period: Period?, tag: Tag }
 
-spec fn serial_on<Tag: Plain>(clock: ClockId, state: SlotState<Tag>?) -> Int? {
-  if state is some(:pending(timer)) and timer.clock == clock { timer.serial } else { none }
-}
-
 // Takes over the alarm, and starts each clock at 0. It allocates room for `capacity` pending
 // timers.
 pub fn Timers.new(limits: Limits, capacity: Capacity) -> Timers<Tag> uses Hardware {
+  claim result.room() == capacity and every id: TimerId { result.schedule_of(id) is none }
+
   // Filling the tables may take longer than a turn of the counter, so the clocks start afterward.
   queues = [Queue.new(capacity), Queue.new(capacity), Queue.new(capacity)]
   slots: List<SlotState<Tag>> = List.filled_by(capacity, slot => {
@@ -92,6 +110,7 @@ pub fn Timers.new(limits: Limits, capacity: Capacity) -> Timers<Tag> uses Hardwa
     queues,
     slots,
     first_free: if capacity > 0 { Slot(0) } else { none },
+    free_slots: proof_only(range_list(0, capacity)),
   }
 
   timers.aim_alarm()
@@ -99,6 +118,8 @@ pub fn Timers.new(limits: Limits, capacity: Capacity) -> Timers<Tag> uses Hardwa
 }
 
 pub fn Timers.now(edit self, clock: ClockId) -> Nanos uses Hardware {
+  claim result == @clocks.now(clock) and @has_same_timers(old self)
+
   @update_clocks()
   @clocks.now(clock)
 }
@@ -120,10 +141,20 @@ pub fn Timers.start_at(
   tag: Tag,
   period: Period? = none,
 ) -> TimerId fails Refusal uses Hardware {
+  claim if (old self).room() == 0 { fails :full } else { succeeds }
+  claim if fails { identical(self, old self) }
+  claim if succeeds {
+    identical(@schedule_of(result), some(Schedule { clock, deadline, period, tag }))
+      and (old self).schedule_of(result) is none
+      and @has_same_timers_except(old self, result)
+      and @room() == (old self).room() - 1
+  }
+
   slot = @first_free else fail Refusal.full
   :free(next_free) = @slots[slot] else panic("the free list only has free slots")
   serial = @next_serial
   @first_free = next_free
+  @free_slots = proof_only(@free_slots[1..])
   @next_serial += 1
   @slots[slot] = :pending(Timer { serial, clock, period, tag })
 
@@ -142,6 +173,31 @@ pub fn Timers.start_after(
   tag: Tag,
   period: Period? = none,
 ) -> TimerId fails Refusal uses Hardware {
+  // It counts sleep unless it's on the steady clock, and it's never on the clock that can be set.
+  claim if succeeds {
+    @schedule_of(result) is some(schedule)
+      and schedule.clock == (if clock == :steady { ClockId.steady } else { :boot })
+      and schedule.period == period
+      and identical(schedule.tag, tag)
+      and (old @clocks).now(schedule.clock)
+        <= schedule.deadline - delay
+        <= @clocks.now(schedule.clock)
+      and (old self).schedule_of(result) is none
+      and @has_same_timers_except(old self, result)
+      and @room() == (old self).room() - 1
+  }
+
+  // The delay counts from a fresh reading of the clock.
+  claim before Timers.start_at(_, on, deadline) {
+    last Timers.now(_, on) returned now and deadline == now + delay
+  }
+
+  claim if fails { @has_same_timers(old self) and @room() == (old self).room() }
+  claim if fails :full { @room() == 0 }
+  claim if fails :out_of_range {
+    @clocks.now(if clock == :steady { :steady } else { :boot }) + delay > Int.max_value()
+  }
+
   runs_on = if clock is :wall { ClockId.boot } else { clock }
   deadline = @now(runs_on).checked_add(delay) else fail Refusal.out_of_range
   @start_at(runs_on, deadline, tag, period)
@@ -150,6 +206,11 @@ pub fn Timers.start_after(
 // Returns false if the timer had already ended. Either way, it won't fire after this. It takes
 // time that's logarithmic in the number of timers.
 pub fn Timers.cancel(edit self, id: TimerId) -> Bool uses Hardware {
+  claim result == ((old self).schedule_of(id) is not none)
+  claim @schedule_of(id) is none and @has_same_timers_except(old self, id)
+  claim @room() == (old self).room() + Int(result)
+  claim if result { @has_ended(id) }
+
   timer = @pending(id) else return false
   was_first = @end_timer(timer.clock, id.slot)
   if was_first { @aim_alarm() }
@@ -158,6 +219,13 @@ pub fn Timers.cancel(edit self, id: TimerId) -> Bool uses Hardware {
 
 // How long a timer's clock has to go before it's due, or none if the timer has ended.
 pub fn Timers.time_left(edit self, id: TimerId) -> Nanos? uses Hardware {
+  claim @has_same_timers(old self)
+  claim if @schedule_of(id) is some(schedule) {
+    result == max(schedule.deadline - @clocks.now(schedule.clock), 0)
+  } else {
+    result is none
+  }
+
   clock = (try @pending(id)).clock
   deadline = @queues[Int(clock)].get(id.slot).deadline
   max(deadline - @now(clock), 0)
@@ -211,6 +279,7 @@ fn Timers.end_timer(edit self, clock: ClockId, slot: Slot) -> Bool {
 
   @slots[slot] = :free(@first_free)
   @first_free = slot
+  @free_slots = proof_only([Int(slot)] + @free_slots)
   @queues[Int(clock)].remove(slot)
 }
 

@@ -41,6 +41,15 @@ pub type Clocks {
 
 pub spec fn Clocks.length_of(self, ticks: Int) -> Int { ticks * 1_000_000_000 / @rate }
 
+// Whether these are the clocks from `before`, with nothing done to them but counting ticks.
+pub spec fn Clocks.has_run_on_from(self, before: Clocks) -> Bool {
+  @rate == before.rate
+    and @counter_bits == before.counter_bits
+    and @ticks >= before.ticks
+    and @wall - before.wall == @boot - before.boot == @steady - before.steady
+    and @steady >= before.steady
+}
+
 // All three clocks start at 0.
 pub fn Clocks.new(limits: Limits, reading: u64) -> Clocks {
   claim result.rate == limits.ticks_per_second and result.counter_bits == limits.counter_bits
@@ -69,8 +78,7 @@ pub fn Clocks.now(self, clock: ClockId) -> Nanos {
 // The counter has to have made less than a full turn since the last reading.
 pub fn Clocks.update(edit self, reading: u64) {
   // No clock goes backward, and they all go on by the same amount.
-  claim @steady >= old @steady
-  claim @wall - old @wall == @steady - old @steady == @boot - old @boot
+  claim @has_run_on_from(old self)
 
   // The ticks that really passed are counted, whether or not the counter wrapped among them.
   spec turn = 1 << old @counter_bits

@@ -1,5 +1,6 @@
 // This file is only here for its claims, and the package's users can't import it.
 
+import ./core/clocks { Clocks }
 import ./hardware { Hardware, Limits, Ticks }
 import ./simulator { Board, Simulation }
 import ./tickless { ClockId, Nanos, Period, Timers }
@@ -41,22 +42,27 @@ pub fn keep_time(limits: Limits, counter: u64, gaps: [Ticks], clock: ClockId) ->
     invariant now == timers.clocks.now(clock) == timers.clocks.now(:steady)
 
     spec before = timers.clocks
-    proof wraps_with_its_mask(limits, board.counter, gap)
+    spec reading = board.counter
     with Hardware, Simulation = edit board {
       Simulation.stay_busy(gap)
       now = timers.now(clock)
     }
 
-    spec turn = 1 << before.counter_bits
-    prove (before.last_reading + gap) % turn == timers.clocks.last_reading % turn
-    prove timers.clocks.ticks == before.ticks + gap
+    proof gap_is_counted(limits, reading, gap, before, timers.clocks)
   }
 
   now
 }
 
-proof fn wraps_with_its_mask(limits: Limits, counter: u64, gap: Ticks) {
+proof fn gap_is_counted(limits: Limits, counter: u64, gap: Ticks, before: Clocks, later: Clocks) {
   spec turn = 1 << limits.counter_bits
-  spec mask = limits.counter_mask()
-  claim ((counter & mask) + gap) % turn == ((counter +% gap) & mask) % turn
+
+  require before.counter_bits == limits.counter_bits, gap < turn, later.has_counted_from(before)
+  require before.last_reading == counter & limits.counter_mask()
+  require later.last_reading == (counter +% gap) & limits.counter_mask()
+
+  claim later.ticks == before.ticks + gap
+
+  prove (before.last_reading + gap) % turn == later.last_reading % turn
+  unfold later.has_counted_from(before)
 }

@@ -30,6 +30,40 @@ pub spec fn Timers.has_ended(self, id: TimerId) -> Bool {
 // How many more timers can be started.
 pub spec fn Timers.room(self) -> Int { @slots.count(state => state is :free(_)) }
 
+// Whether the firing is for a pending timer whose deadline has come, and has that timer's tag,
+// clock and deadline, and the exact number of its later deadlines that have come too.
+pub spec fn Timers.owes(self, firing: Firing<Tag>) -> Bool {
+  Schedule { clock, deadline, period, tag } = @schedule_of(firing.timer) else return false
+  firing.clock == clock
+    and firing.deadline == deadline
+    and identical(firing.tag, tag)
+    and deadline <= firing.now
+    and if period is some(step) {
+      deadline + firing.missed * step <= firing.now < deadline + (firing.missed + 1) * step
+    } else {
+      firing.missed == 0
+    }
+}
+
+// Whether a timer that was pending in `before` has moved on to the first deadline of its schedule
+// that this firing didn't count, or has ended if it has no such deadline that a clock can show.
+pub spec fn Timers.has_moved_past(self, before: Timers<Tag>, firing: Firing<Tag>) -> Bool {
+  was = before.schedule_of(firing.timer) else return false
+  period = was.period else return @has_ended(firing.timer)
+  next = was.deadline + (firing.missed + 1) * period
+  if next > Int.max_value() { return @has_ended(firing.timer) }
+
+  @schedule_of(firing.timer) is some(schedule)
+    and schedule.deadline == next
+    and schedule.clock == was.clock
+    and schedule.period == period
+    and identical(schedule.tag, was.tag)
+}
+
+internal spec fn Timers.is_due(self, id: TimerId, times: Clocks) -> Bool {
+  @schedule_of(id) is some(schedule) and schedule.deadline <= times.now(schedule.clock)
+}
+
 // The serial number of the slot's timer, if it has one on this clock.
 spec fn serial_on<Tag: Plain>(clock: ClockId, state: SlotState<Tag>?) -> Int? {
   if state is some(:pending(timer)) and timer.clock == clock { timer.serial } else { none }

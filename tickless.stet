@@ -119,6 +119,7 @@ pub fn Timers.new(limits: Limits, capacity: Capacity) -> Timers<Tag> uses Hardwa
 
 pub fn Timers.now(edit self, clock: ClockId) -> Nanos uses Hardware {
   claim result == @clocks.now(clock) and @has_same_timers(old self)
+  claim @clocks.has_counted_from(old @clocks)
 
   @update_clocks()
   @clocks.now(clock)
@@ -234,12 +235,43 @@ pub fn Timers.time_left(edit self, id: TimerId) -> Nanos? uses Hardware {
 // Fires each timer that's due, the most overdue first, and sets the alarm for the rest. A call when
 // the alarm hasn't rung is harmless.
 pub fn Timers.handle_interrupt(edit self, fire: fn(Firing<Tag>)) uses Hardware {
+  // Only a pending timer fires, and not before its own clock has reached its deadline.
+  claim before report<Tag>(firing, _) { (old self).owes(firing) }
+  claim every report<Tag>(firing, _) returned _ {
+    (old @clocks).now(firing.clock) <= firing.now <= @clocks.now(firing.clock)
+  }
+
+  // It fires once, and then ends or goes on to the next deadline of its schedule.
+  claim before report<Tag>(firing, _) {
+    every report<Tag>(earlier, _) returned _ { earlier.timer != firing.timer }
+  }
+
+  claim every report<Tag>(firing, _) returned _ { @has_moved_past(old self, firing) }
+
+  // Each timer that was due fires, and one that doesn't fire is left alone.
+  claim every id: TimerId {
+    has_fired<Tag>(id)
+      or (not (old self).is_due(id, old @clocks)
+        and identical(@schedule_of(id), (old self).schedule_of(id)))
+  }
+
   @update_clocks()
 
   // Timers that fall due during this call wait for the next, so that it's sure to end.
   at_start = @clocks
   while @take_due(at_start) is some(firing) {
-    fire(firing)
+    invariant @clocks.has_run_on_from(at_start)
+    invariant every report<Tag>(earlier, _) returned _ {
+      earlier.now == at_start.now(earlier.clock)
+        and @has_moved_past(old self, earlier)
+        and not @is_due(earlier.timer, at_start)
+    }
+
+    invariant every id: TimerId {
+      has_fired<Tag>(id) or identical(@schedule_of(id), (old self).schedule_of(id))
+    }
+
+    report(firing, fire)
     @update_clocks()  // A long run of firings could outlast a turn of the counter.
   }
 
@@ -266,6 +298,13 @@ pub fn Timers.sleep(edit self, power_down: fn(Nanos?) -> Nanos) fails Refusal us
   if not is_counted { fail Refusal.out_of_range }
 }
 
+// A claim can't name the calls of a closure, so each firing goes through here.
+fn report<Tag: Plain>(firing: Firing<Tag>, fire: fn(Firing<Tag>)) { fire(firing) }
+
+spec fn has_fired<Tag: Plain>(id: TimerId) -> Bool {
+  any report<Tag>(firing, _) returned _ { firing.timer == id }
+}
+
 fn Timers.update_clocks(edit self) { @clocks.update(Hardware.read_counter()) }
 
 fn Timers.pending(self, id: TimerId) -> Timer<Tag>? {
@@ -285,9 +324,23 @@ fn Timers.end_timer(edit self, clock: ClockId, slot: Slot) -> Bool {
 
 // Of two timers that fell due together, it's the one that was started first.
 fn Timers.most_overdue(self, times: Clocks) -> (ClockId, Entry)? {
+  claim if result is some((on, first)) {
+    @queues[Int(on)].first() == first and first.deadline <= times.now(on)
+  } else {
+    every id: TimerId { not @is_due(id, times) }
+  }
+
   var found: (ClockId, Entry)? = none, best = (0, Int.max_value())
-  for clock in ClockId.all {
+  for done, clock in ClockId.all {
     invariant best.0 <= 0
+    invariant if found is none {
+      best == (0, Int.max_value()) and every id: TimerId {
+        if @is_due(id, times) {
+          @schedule_of(id) is some(schedule) and Int(schedule.clock) >= done
+        }
+      }
+    }
+
     invariant if found is some((on, first)) {
       @queues[Int(on)].first() == first and first.deadline <= times.now(on)
     }
@@ -308,6 +361,16 @@ fn Timers.take_due(edit self, times: Clocks) -> Firing<Tag>? {
       and firing.deadline <= firing.now
       and firing.now == times.now(firing.clock)
   }
+
+  claim if result is some(firing) {
+    (old self).owes(firing)
+      and @has_moved_past(old self, firing)
+      and @has_same_timers_except(old self, firing.timer)
+  } else {
+    identical(self, old self) and every id: TimerId { not @is_due(id, times) }
+  }
+
+  claim identical(@clocks, old @clocks) and @next_serial == old @next_serial
 
   (clock, Entry { deadline, serial, slot }) = try @most_overdue(times)
   now = times.now(clock)

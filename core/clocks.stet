@@ -50,6 +50,18 @@ pub spec fn Clocks.has_run_on_from(self, before: Clocks) -> Bool {
     and @steady >= before.steady
 }
 
+// Whatever number of ticks, short of a turn, took the counter from `before`'s reading to this one,
+// just that many have been counted.
+pub spec fn Clocks.has_counted_from(self, before: Clocks) -> Bool {
+  opaque
+  turn = 1 << before.counter_bits
+  every passed in 0..turn {
+    if (before.last_reading + passed) % turn == @last_reading % turn {
+      @ticks == before.ticks + passed
+    }
+  }
+}
+
 // All three clocks start at 0.
 pub fn Clocks.new(limits: Limits, reading: u64) -> Clocks {
   claim result.rate == limits.ticks_per_second and result.counter_bits == limits.counter_bits
@@ -81,11 +93,7 @@ pub fn Clocks.update(edit self, reading: u64) {
   claim @has_run_on_from(old self)
 
   // The ticks that really passed are counted, whether or not the counter wrapped among them.
-  spec turn = 1 << old @counter_bits
-  claim every passed in 0..turn {
-    if (old @last_reading + passed) % turn == reading % turn { @ticks == old @ticks + passed }
-  }
-
+  claim @has_counted_from(old self)
   claim if reading == old @last_reading { identical(self, old self) }
   claim @last_reading == reading
 

@@ -25,6 +25,43 @@ pub fn make_every_call(
   }
 }
 
+// Whatever the date is set to, a relative timer on any clock has its whole delay to go, less at
+// most the time that these calls took.
+pub fn set_date_during_delay(
+  edit timers: Timers<Int>,
+  clock: ClockId,
+  delay: Nanos,
+  date: Nanos,
+) -> Nanos? {
+  claim if succeeds {
+    result is some(left) and delay - time_between(old timers, timers) <= left <= delay
+  }
+
+  timer = timers.start_after(clock, delay, 0)
+  timers.set_date(date)
+  timers.time_left(timer)
+}
+
+// An appointment has as long to go as its deadline is after the new date, less the same.
+pub fn set_date_before_appointment(
+  edit timers: Timers<Int>,
+  deadline: Nanos,
+  date: Nanos,
+) -> Nanos? {
+  spec wait = max(deadline - date, 0)
+  claim if succeeds {
+    result is some(left) and wait - time_between(old timers, timers) <= left <= wait
+  }
+
+  timer = timers.start_at(:wall, deadline, 0)
+  timers.set_date(date)
+  timers.time_left(timer)
+}
+
+spec fn time_between(before: Timers<Int>, later: Timers<Int>) -> Int {
+  later.clocks.now(:steady) - before.clocks.now(:steady)
+}
+
 // The clocks show the exact time that has passed on a board, however often its counter wraps, so
 // long as they're read within each turn.
 pub fn keep_time(limits: Limits, counter: u64, gaps: [Ticks], clock: ClockId) -> Nanos {

@@ -64,6 +64,27 @@ internal spec fn Timers.is_due(self, id: TimerId, times: Clocks) -> Bool {
   @schedule_of(id) is some(schedule) and schedule.deadline <= times.now(schedule.clock)
 }
 
+// Whether it's the same timer, with the same deadline or one that's whole periods later.
+pub spec fn Schedule.continues(self, was: Schedule<Tag>) -> Bool {
+  @clock == was.clock
+    and @period == was.period
+    and identical(@tag, was.tag)
+    and if was.period is some(period) {
+      @deadline >= was.deadline and (@deadline - was.deadline) % period == 0
+    } else {
+      @deadline == was.deadline
+    }
+}
+
+// How long the timer has to go, as these clocks stand.
+spec fn Schedule.wait(self, times: Clocks) -> Int { max(@deadline - times.now(@clock), 0) }
+
+// How much further a clock has gone since `before` than the steady clock has.
+spec fn Timers.jump_since(self, before: Timers<Tag>, clock: ClockId) -> Int {
+  (@clocks.now(clock) - before.clocks.now(clock))
+    - (@clocks.now(:steady) - before.clocks.now(:steady))
+}
+
 // The serial number of the slot's timer, if it has one on this clock.
 spec fn serial_on<Tag: Plain>(clock: ClockId, state: SlotState<Tag>?) -> Int? {
   if state is some(:pending(timer)) and timer.clock == clock { timer.serial } else { none }

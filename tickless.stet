@@ -86,6 +86,15 @@ pub unique type Timers<Tag: Plain> {
     }
   }
 
+  // No call moves a timer off its original schedule.
+  claim every pub method {
+    every id: TimerId {
+      if (old self).schedule_of(id) is some(was) and @schedule_of(id) is some(schedule) {
+        schedule.continues(was)
+      }
+    }
+  }
+
   // Nothing but a new date or a sleep moves one clock against another.
   claim every method except [set_date, sleep] { @clocks.has_run_on_from(old @clocks) }
 
@@ -127,6 +136,22 @@ pub fn Timers.now(edit self, clock: ClockId) -> Nanos uses Hardware {
 
 // Sets the wall clock. Timers whose deadlines it passes fire at the next interrupt.
 pub fn Timers.set_date(edit self, date: Nanos) fails Refusal uses Hardware {
+  claim fails == (date > latest_date)
+
+  // No deadline changes, and the clocks of relative timers don't jump.
+  claim @has_same_timers(old self) and @jump_since(old self, :boot) == 0
+
+  // The steady clock only counts on, and the ticks from before this call aren't added to the date.
+  claim @clocks.rate == old @clocks.rate and @clocks.now(:steady) >= (old @clocks).now(:steady)
+  claim before Clocks.set_date(_, _) { Timers.update_clocks called }
+
+  // The wall clock shows the date, and any time that the rest of this call took.
+  claim if succeeds {
+    0 <= @clocks.now(:wall) - date <= @clocks.now(:steady) - (old @clocks).now(:steady)
+  } else {
+    @jump_since(old self, :wall) == 0
+  }
+
   @update_clocks()
   if not @clocks.set_date(date) { fail Refusal.out_of_range }
   @aim_alarm()
@@ -285,12 +310,32 @@ pub fn Timers.handle_interrupt(edit self, fire: fn(Firing<Tag>)) uses Hardware {
 //
 // If that time would take a clock past latest_date, this fails, and runs on without counting it.
 pub fn Timers.sleep(edit self, power_down: fn(Nanos?) -> Nanos) fails Refusal uses Hardware {
+  claim @has_same_timers(old self)
+
+  // The machine isn't allowed to sleep past a timer whose clock counts sleep.
+  claim before suspend(longest, _) {
+    every id: TimerId {
+      if (old self).schedule_of(id) is some(schedule) and schedule.clock != :steady {
+        longest is some(limit) and limit <= schedule.wait(old @clocks)
+      }
+    }
+  }
+
+  // The time asleep is added to the wall and boot clocks, unless that's out of range.
+  claim last suspend returned slept
+    and if succeeds {
+      @jump_since(old self, :wall) == slept == @jump_since(old self, :boot)
+    } else {
+      @jump_since(old self, :wall) == 0 == @jump_since(old self, :boot)
+        and max(@clocks.now(:wall), @clocks.now(:boot)) + slept > latest_date
+    }
+
   @alarm.stop()
   @update_clocks()
 
   // The steady clock stands still in sleep, so its timers only matter if they're due already.
   longest = if @shortest_wait([:steady]) == 0 { 0 } else { @shortest_wait([:wall, :boot]) }
-  slept = power_down(longest)
+  slept = suspend(longest, power_down)
 
   @clocks.restart_from(Hardware.read_counter())
   is_counted = @clocks.add_sleep(slept)
@@ -298,8 +343,9 @@ pub fn Timers.sleep(edit self, power_down: fn(Nanos?) -> Nanos) fails Refusal us
   if not is_counted { fail Refusal.out_of_range }
 }
 
-// A claim can't name the calls of a closure, so each firing goes through here.
+// A claim can't name the calls of a closure, so the core only calls them through these two.
 fn report<Tag: Plain>(firing: Firing<Tag>, fire: fn(Firing<Tag>)) { fire(firing) }
+fn suspend(longest: Nanos?, power_down: fn(Nanos?) -> Nanos) -> Nanos { power_down(longest) }
 
 spec fn has_fired<Tag: Plain>(id: TimerId) -> Bool {
   any report<Tag>(firing, _) returned _ { firing.timer == id }
@@ -392,8 +438,20 @@ fn Timers.take_due(edit self, times: Clocks) -> Firing<Tag>? {
 
 // How long it is until a timer on one of these clocks is due, or none if they have no timers.
 fn Timers.shortest_wait(self, on: [ClockId]) -> Nanos? {
+  claim every id: TimerId {
+    if @schedule_of(id) is some(schedule) and on.has(schedule.clock) {
+      result is some(wait) and wait <= schedule.wait(@clocks)
+    }
+  }
+
   var shortest: Nanos? = none
-  for clock in on {
+  for done, clock in on {
+    invariant every id: TimerId {
+      if @schedule_of(id) is some(schedule) and on[..done].has(schedule.clock) {
+        shortest is some(least) and least <= schedule.wait(@clocks)
+      }
+    }
+
     entry = @queues[Int(clock)].first() else continue
     wait = max(entry.deadline - @clocks.now(clock), 0)
     shortest = min(wait, shortest else wait)

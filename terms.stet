@@ -76,6 +76,27 @@ pub spec fn Schedule.continues(self, was: Schedule<Tag>) -> Bool {
     }
 }
 
+// Whether the alarm will ring in time for each timer, and within half a turn of a counter that can
+// wrap.
+pub spec fn Timers.is_armed(self) -> Bool {
+  bits = @alarm.limits.counter_bits
+  (bits == 64 or (@alarm.rings_at is some(ring) and ring <= @clocks.ticks + (1 << (bits - 1))))
+    and every id: TimerId {
+      if @schedule_of(id) is some(schedule) {
+        rings_within(@alarm, @clocks, schedule.deadline - @clocks.now(schedule.clock))
+      }
+    }
+}
+
+// Whether the alarm rings by the first tick that covers this wait, or else within its minimum
+// delay. A wait that's longer than the ticks can count needs no alarm.
+spec fn rings_within(alarm: Alarm, times: Clocks, wait: Int) -> Bool {
+  end = times.now(:steady) + wait
+  times.length_of(u64.max_value()) < end
+    or (alarm.rings_at is some(ring)
+      and (ring <= times.ticks + alarm.limits.min_delay or times.length_of(ring - 1) < end))
+}
+
 // How long the timer has to go, as these clocks stand.
 spec fn Schedule.wait(self, times: Clocks) -> Int { max(@deadline - times.now(@clock), 0) }
 

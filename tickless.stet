@@ -14,6 +14,10 @@ import ./core/queue { Entry, Queue, Slot }
 import ./core/schedule { CatchUp, catch_up }
 import ./hardware { Hardware, Limits }
 
+// Only the Alarm touches the hardware's alarm, so what it notes is what the hardware was told.
+claim never uses Hardware.set_alarm except [Alarm.aim]
+claim never uses Hardware.stop_alarm except [Alarm.stop]
+
 pub type Nanos = clocks.Nanos
 pub type ClockId = clocks.ClockId
 pub type Period = schedule.Period
@@ -95,6 +99,11 @@ pub unique type Timers<Tag: Plain> {
     }
   }
 
+  // No timer is forgotten.
+  claim every pub method {
+    if (old self).is_armed() { @is_armed() }
+  }
+
   // Nothing but a new date or a sleep moves one clock against another.
   claim every method except [set_date, sleep] { @clocks.has_run_on_from(old @clocks) }
 
@@ -106,6 +115,7 @@ type Timer<Tag: Plain> { serial: Int, clock: ClockId, period: Period?, tag: Tag 
 // timers.
 pub fn Timers.new(limits: Limits, capacity: Capacity) -> Timers<Tag> uses Hardware {
   claim result.room() == capacity and every id: TimerId { result.schedule_of(id) is none }
+  claim result.is_armed() and result.alarm.limits == limits
 
   // Filling the tables may take longer than a turn of the counter, so the clocks start afterward.
   queues = [Queue.new(capacity), Queue.new(capacity), Queue.new(capacity)]
@@ -185,6 +195,15 @@ pub fn Timers.start_at(
   @slots[slot] = :pending(Timer { serial, clock, period, tag })
 
   is_first = @queues[Int(clock)].insert(Entry { deadline, serial, slot })
+
+  // If it isn't the first, the alarm is already aimed at a timer on this clock that's due no later.
+  proof if not is_first and @queues[Int(clock)].first() is some(first) {
+    prove (old self).schedule_of(TimerId { slot: first.slot, serial: first.serial }) is some(ahead)
+      and ahead.clock == clock
+      and ahead.deadline <= deadline
+    prove if (old self).is_armed() { rings_within(@alarm, @clocks, deadline - @clocks.now(clock)) }
+  }
+
   if is_first { @aim_alarm() }
   TimerId { slot, serial }
 }
@@ -280,6 +299,9 @@ pub fn Timers.handle_interrupt(edit self, fire: fn(Firing<Tag>)) uses Hardware {
         and identical(@schedule_of(id), (old self).schedule_of(id)))
   }
 
+  // The alarm that rang is spent, so it has to be set afresh.
+  claim @alarm.rings_at is none or Hardware.set_alarm called
+
   @update_clocks()
 
   // Timers that fall due during this call wait for the next, so that it's sure to end.
@@ -329,6 +351,9 @@ pub fn Timers.sleep(edit self, power_down: fn(Nanos?) -> Nanos) fails Refusal us
       @jump_since(old self, :wall) == 0 == @jump_since(old self, :boot)
         and max(@clocks.now(:wall), @clocks.now(:boot)) + slept > latest_date
     }
+
+  // The alarm may have been lost, so it has to be set afresh.
+  claim after suspend(_, _) returned _ { @alarm.rings_at is none or Hardware.set_alarm called }
 
   @alarm.stop()
   @update_clocks()
@@ -461,6 +486,10 @@ fn Timers.shortest_wait(self, on: [ClockId]) -> Nanos? {
 }
 
 fn Timers.aim_alarm(edit self) {
+  claim @is_armed()
+  claim identical(self, Timers { ..old self, clocks: @clocks, alarm: @alarm })
+  claim @alarm.limits == old @alarm.limits
+
   @update_clocks()
   due = if @shortest_wait(ClockId.all) is some(wait) { @clocks.tick_after(wait) } else { none }
   @alarm.aim(@clocks.ticks, due)

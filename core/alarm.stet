@@ -55,6 +55,8 @@ pub fn Alarm.aim(edit self, now: Ticks, due: Ticks?) {
 }
 
 pub fn Alarm.stop(edit self) {
+  claim @rings_at is none and Hardware.stop_alarm called
+
   Hardware.stop_alarm()
   @rings_at = none
 }

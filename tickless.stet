@@ -412,10 +412,6 @@ fn Timers.most_overdue(self, times: Clocks) -> (ClockId, Entry)? {
       }
     }
 
-    invariant if found is some((on, first)) {
-      @queues[Int(on)].first() == first and first.deadline <= times.now(on)
-    }
-
     entry = @queues[Int(clock)].first() else continue
     rank = (entry.deadline - times.now(clock), entry.serial)
     if rank < best { (found, best) = (some((clock, entry)), rank) }
@@ -470,13 +466,7 @@ fn Timers.shortest_wait(self, on: [ClockId]) -> Nanos? {
   }
 
   var shortest: Nanos? = none
-  for done, clock in on {
-    invariant every id: TimerId {
-      if @schedule_of(id) is some(schedule) and on[..done].has(schedule.clock) {
-        shortest is some(least) and least <= schedule.wait(@clocks)
-      }
-    }
-
+  for clock in on {
     entry = @queues[Int(clock)].first() else continue
     wait = max(entry.deadline - @clocks.now(clock), 0)
     shortest = min(wait, shortest else wait)

@@ -65,6 +65,7 @@ pub fn Queue.first(self) -> Entry? {
     }
   }
 
+  // No entry comes before its parent, so none comes before the root.
   prove every position in 0..@size {
     if @is_valid() { not @entries[position].is_before(@entries[0]) }
   } by {

@@ -1,4 +1,5 @@
 import random
+import time
 import ./hardware { Ticks }
 import ./simulator { Board, Simulation }
 
@@ -217,6 +218,10 @@ test "a date that's too late is refused" {
   expect timers.now(:wall) == 0
 }
 
+test "the latest date is the start of 2200" {
+  expect time.format(Moment.from_ms(latest_date / ms)).starts_with("2200-01-01T00:00:00")
+}
+
 // Sleeps for this long, and returns the longest sleep that the core had asked for.
 fn Timers.sleep_for(edit self, slept: Nanos) -> Nanos? {
   var asked: Nanos? = none
@@ -305,5 +310,26 @@ test "periods and missed counts of every size are kept exactly" (seed: u32) {
       expect firings == [Firing { timer, tag: 'w', clock: :wall, deadline, now, missed }]
       expect timers.time_left(timer) == period - late and timers.cancel(timer)
     }
+  }
+}
+
+test "a wait of any length takes one interrupt, or one sleep, if the hardware can wait that long" {
+  delay = (1 << each(0..=62)) + 1
+  limits = Limits {
+    ticks_per_second: 1_000_000_000,
+    counter_bits: 64,
+    min_delay: 1,
+    max_delay: 1 << 63,
+  }
+
+  with Hardware, Simulation = Board.new(limits) {
+    var timers = Timers<Char>.new(limits, 1)
+    _ = timers.start_after(:boot, delay, 'b')
+    expect timers.sleep_for(0) == delay
+    expect Simulation.wait_for_interrupt(limits.max_delay) and Simulation.elapsed() == delay
+
+    var fired = 0
+    timers.handle_interrupt(_ => fired += 1)
+    expect fired == 1 and not Simulation.wait_for_interrupt(limits.max_delay)
   }
 }

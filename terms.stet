@@ -64,6 +64,19 @@ internal spec fn Timers.is_due(self, id: TimerId, times: Clocks) -> Bool {
   @schedule_of(id) is some(schedule) and schedule.deadline <= times.now(schedule.clock)
 }
 
+// Whether no pending timer is more overdue than this, or as overdue and started before this serial.
+spec fn Timers.has_none_ahead_of(self, lateness: Int, serial: Int, times: Clocks) -> Bool {
+  every id: TimerId {
+    if @schedule_of(id) is some(schedule) {
+      is_in_order(lateness, serial, times.now(schedule.clock) - schedule.deadline, id.serial)
+    }
+  }
+}
+
+spec fn is_in_order(lateness: Int, serial: Int, next_lateness: Int, next_serial: Int) -> Bool {
+  lateness > next_lateness or (lateness == next_lateness and serial <= next_serial)
+}
+
 // Whether it's the same timer, with the same deadline or one that's whole periods later.
 pub spec fn Schedule.continues(self, was: Schedule<Tag>) -> Bool {
   @clock == was.clock

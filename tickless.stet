@@ -292,6 +292,18 @@ pub fn Timers.handle_interrupt(edit self, fire: fn(Firing<Tag>)) uses Hardware {
 
   claim every report<Tag>(firing, _) returned _ { @has_moved_past(old self, firing) }
 
+  // The most overdue come first, and ties go to the one that was started first.
+  claim before report<Tag>(firing, _) {
+    every report<Tag>(earlier, _) returned _ {
+      is_in_order(
+        earlier.now - earlier.deadline,
+        earlier.timer.serial,
+        firing.now - firing.deadline,
+        firing.timer.serial,
+      )
+    }
+  }
+
   // Each timer that was due fires, and one that doesn't fire is left alone.
   claim every id: TimerId {
     has_fired<Tag>(id)
@@ -312,6 +324,7 @@ pub fn Timers.handle_interrupt(edit self, fire: fn(Firing<Tag>)) uses Hardware {
       earlier.now == at_start.now(earlier.clock)
         and @has_moved_past(old self, earlier)
         and not @is_due(earlier.timer, at_start)
+        and @has_none_ahead_of(earlier.now - earlier.deadline, earlier.timer.serial, at_start)
     }
 
     invariant every id: TimerId {
@@ -396,7 +409,9 @@ fn Timers.end_timer(edit self, clock: ClockId, slot: Slot) -> Bool {
 // Of two timers that fell due together, it's the one that was started first.
 fn Timers.most_overdue(self, times: Clocks) -> (ClockId, Entry)? {
   claim if result is some((on, first)) {
-    @queues[Int(on)].first() == first and first.deadline <= times.now(on)
+    @queues[Int(on)].first() == first
+      and first.deadline <= times.now(on)
+      and @has_none_ahead_of(times.now(on) - first.deadline, first.serial, times)
   } else {
     every id: TimerId { not @is_due(id, times) }
   }
@@ -404,11 +419,18 @@ fn Timers.most_overdue(self, times: Clocks) -> (ClockId, Entry)? {
   var found: (ClockId, Entry)? = none, best = (0, Int.max_value())
   for done, clock in ClockId.all {
     invariant best.0 <= 0
-    invariant if found is none {
-      best == (0, Int.max_value()) and every id: TimerId {
-        if @is_due(id, times) {
-          @schedule_of(id) is some(schedule) and Int(schedule.clock) >= done
-        }
+    invariant if found is some((on, first)) {
+      @queues[Int(on)].first() == first
+        and best.0 == first.deadline - times.now(on)
+        and best.1 == first.serial
+    } else {
+      best == (0, Int.max_value())
+    }
+
+    invariant every id: TimerId {
+      if @schedule_of(id) is some(schedule) and Int(schedule.clock) < done {
+        is_in_order(-best.0, best.1, times.now(schedule.clock) - schedule.deadline, id.serial)
+          and (found is not none or not @is_due(id, times))
       }
     }
 
@@ -433,6 +455,7 @@ fn Timers.take_due(edit self, times: Clocks) -> Firing<Tag>? {
     (old self).owes(firing)
       and @has_moved_past(old self, firing)
       and @has_same_timers_except(old self, firing.timer)
+      and (old self).has_none_ahead_of(firing.now - firing.deadline, firing.timer.serial, times)
   } else {
     identical(self, old self) and every id: TimerId { not @is_due(id, times) }
   }

@@ -18,6 +18,10 @@ import ./hardware { Hardware, Limits }
 claim never uses Hardware.set_alarm except [Alarm.aim]
 claim never uses Hardware.stop_alarm except [Alarm.stop]
 
+// Ticks only come from the counter, and only a sleep skips any.
+claim never uses Clocks.update except [Timers.update_clocks]
+claim never uses Clocks.restart_from except [Timers.sleep]
+
 pub type Nanos = clocks.Nanos
 pub type ClockId = clocks.ClockId
 pub type Period = schedule.Period

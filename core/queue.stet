@@ -68,8 +68,6 @@ pub fn Queue.first(self) -> Entry? {
   // No entry comes before its parent, so none comes before the root.
   prove every position in 0..@size {
     if @is_valid() { not @entries[position].is_before(@entries[0]) }
-  } by {
-    if @is_valid() { root_is_before(self, position) }
   }
 
   if @size > 0 { @entries[0] } else { none }

@@ -37,11 +37,3 @@ spec fn Queue.is_filled_from(self, before: Queue, hole: Int, entry: Entry) -> Bo
     @entry_of(slot) == if slot == entry.slot { entry } else { before.entry_outside(hole, slot) }
   }
 }
-
-proof fn root_is_before(queue: Queue, position: Int) {
-  require queue.is_valid(), 0 <= position < queue.size
-  decreases position
-  claim not queue.entries[position].is_before(queue.entries[0])
-
-  if position > 0 { root_is_before(queue, parent(position)) }
-}

@@ -24,5 +24,6 @@
 - A steady timer never wakes the machine, but one that's already due limits the sleep to 0.
 - With no timers, the alarm is off if the counter has 64 bits. Otherwise it keeps ringing at its longest delay, or each half turn of the counter if that's shorter.
 - Times are 64-bit nanoseconds, which run out in 2262. So a date, or a sleep, that would take a clock past the start of 2200 is refused with `:out_of_range`. There are no dates before 1970.
+- The core counts up to 2^64 ticks awake, and then panics. That only comes before the nanoseconds run out above 2 GHz, and takes 108 years at 5.4 GHz.
 - A delay whose deadline wouldn't fit in 64 bits is refused with `:out_of_range`, and a repeating timer ends when its next deadline wouldn't.
 - An id is only for the core that returned it, and nothing checks that.

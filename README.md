@@ -50,24 +50,31 @@ This prints `blink at 1 s`, and then the same at 2 s and 3 s. demo/main.stet goe
 | `sleep(power_down)` | Tells `power_down` how long the machine may sleep, and counts the time that it says it slept. |
 
 For a real board, provide the three operations of the `Hardware` port in hardware.stet. The kernel has to:
-- Call `handle_interrupt` after each alarm, within half a turn of the counter. A whole turn between two readings can't be noticed, and the clocks would lose it.
+- Call `handle_interrupt` after each alarm, in less than half a turn of the counter. A whole turn between two readings can't be noticed, and the clocks would lose it.
 - Make one call at a time, with the alarm's interrupt masked. The core has no lock.
 
 ## What's proved
-- Multiplying and shifting gives exactly what division would, for any tick rate and any 64-bit count. The steady clock is always the exact length of the ticks counted, rounded down to a nanosecond. Counting those ticks across wraps is only tested.
-- As ticks are counted, no clock goes backward, and all three gain the same time. A new date changes only the wall clock, and a sleep's length is added to the wall and boot clocks alone.
-- The step that takes a timer from a clock's queue to fire it only does so once that clock has reached the queued deadline. That timers are queued with the right clock and deadline is only tested.
-- The step that catches up a repeating timer counts exactly the deadlines that have passed, and gives the next one on the same schedule. Storing that deadline and reporting that count are only tested.
-- A wait is turned into the first tick that covers it. Any delay that the alarm is given is within its limits and half a turn of the counter, and is no later than that tick unless it's the minimum delay. That the alarm gets set whenever it should is only tested.
+- **No timer fires early.** An interrupt only reports a pending timer, with the clock, deadline and tag that it was started with, and only once that clock has reached the deadline. A timer that's canceled or has ended never comes back.
+- **A repeating timer never drifts.** Every call leaves its period alone, and its deadline a whole number of periods after the first. `missed` is exactly the number of its later deadlines that have passed, and the deadline that it keeps is the one after those. It only ends if it's canceled, or if that deadline wouldn't fit in 64 bits.
+- **Setting the date leaves relative timers alone.** It changes no deadline, and no clock but the wall clock, which a relative timer is never on. So a relative timer has as long to go as it had, and an appointment has as long as its deadline is after the new date, each less the time that the calls took.
+- **No timer is lost.** A start keeps the deadline or delay, period and tag that it's given, and is only refused if the core is full or the deadline wouldn't fit. A start or a cancel leaves every other timer alone. An interrupt fires each timer that was due at the last reading of the counter, once, and the most overdue first.
+- **The alarm is always set in time.** After each call, it's been set for no later than the first tick at which a timer is due, or else for within its minimum delay, and for within half a turn of a counter that has under 64 bits. That leaves out a timer that's more than 2^64 ticks from boot. Each delay is within the hardware's limits.
+- **The clocks neither gain nor lose.** On the simulated board, at any tick rate and counter width, `now` gives the exact length of the ticks that have passed, rounded down to a nanosecond, if it's called within each turn of the counter. Only a new date or a sleep moves one clock against another, and a sleep adds its length to the wall and boot clocks alone.
+- **A sleep isn't allowed to outlast a wall or boot timer,** counting from the last reading of the counter before the call.
 
-The proofs are about calls that return, and don't rule out a panic. The compiler also checks that no call but `new` allocates, unless your driver or closure does.
+The claims are in tickless.stet, in the words that terms.stet defines, and those about several calls are in proved.stet. They rest on the proofs in core/, of the heap, the alarm and the arithmetic.
+
+The proofs are about calls that return, and don't rule out a panic. They're checked with `Int` tags, and suppose that your closures leave the `Hardware` port alone. They end at the two one-line functions that call your closures, `report` and `suspend`, and at the delay that your driver is given. The compiler also checks that no call but `new` allocates, unless your driver or closure does.
 
 ## What's only tested
-Random histories of starts, cancels, date changes, sleeps and late interrupts are compared, tick by tick, with a plain model on five boards. That checks that no timer is lost, that a canceled one never fires, that the alarm rings within its minimum delay of a timer falling due, that firings come in order, and that setting the date leaves relative sleeps alone. A script runs a million timers through a 16-bit alarm.
+- That `handle_interrupt`, `sleep` and `time_left` go by a fresh reading of the counter, and that whatever the counter did during a sleep is ignored.
+- That the alarm doesn't ring, and a sleep isn't cut short, sooner than it has to be. Also that a steady timer that's already due keeps the machine awake.
+- That `report` and `suspend` pass on just what they're given, and that a timer still fires if it falls due while the alarm is being set.
+- That canceling takes logarithmic time. A test checks that it moves at most one entry for each level of the heap. A script times it among 1,024 timers and among 524,288, and fails if it's 25 times slower.
 
-Canceling takes logarithmic time. A test checks that it moves at most one entry for each level of the heap, and the benchmark times it.
+Random histories of starts, cancels, date changes, sleeps and late interrupts are compared, tick by tick, with a plain model on six boards, both at boot and decades later. Other tests try periods, missed counts and waits of every size, and an idle counter of every width. A script runs a million timers through a 16-bit alarm.
 
-At run time, a guard panics on a negative time, a period below 1 ns or `Limits` that can't work, and when a clock overflows, as the wall clock does in 2262.
+At run time, a guard panics on a negative time, a period below 1 ns or `Limits` that can't work, and when a clock or the count of ticks overflows, as the wall clock does in 2262.
 
 ## Speed
 These are nanoseconds for each timer on a 2.5 GHz Xeon, from bench/main.stet. They include the simulated board, and firing includes its interrupt. Reading a clock takes 6 ns, and each unit of capacity takes about 120 bytes.

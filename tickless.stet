@@ -335,6 +335,13 @@ pub fn Timers.handle_interrupt(edit self, fire: fn(Firing<Tag>)) uses Hardware {
       has_fired<Tag>(id) or identical(@schedule_of(id), (old self).schedule_of(id))
     }
 
+    // Each firing moves its timer on by whole periods, so no timer leaves its schedule.
+    invariant every id: TimerId {
+      if (old self).schedule_of(id) is some(was) and @schedule_of(id) is some(schedule) {
+        schedule.continues(was)
+      }
+    }
+
     report(firing, fire)
     @update_clocks()  // A long run of firings could outlast a turn of the counter.
   }
@@ -506,6 +513,7 @@ fn Timers.aim_alarm(edit self) {
   claim @is_armed()
   claim identical(self, Timers { ..old self, clocks: @clocks, alarm: @alarm })
   claim @alarm.limits == old @alarm.limits
+  claim Hardware.set_alarm called or @alarm.rings_at is none or old @alarm.rings_at is not none
 
   @update_clocks()
   due = if @shortest_wait(ClockId.all) is some(wait) { @clocks.tick_after(wait) } else { none }

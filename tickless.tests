@@ -255,6 +255,21 @@ test "a steady timer only keeps the machine awake once it's due" {
   expect timers.run(99) == [(33, 's')]
 }
 
+test "a kernel that sleeps whenever it's idle still gets its timers" {
+  (clock, tick) = each((ClockId.steady, 52), (ClockId.wall, 3), (ClockId.boot, 3))
+  var timers = Timers<Char>.new(narrow, 1), fired = List<(Int, Char)>()
+  _ = timers.start_at(clock, 50 * ms, 'a')
+
+  // Each pass is awake for a tick, which is less than the alarm's minimum delay.
+  for _ in 0..999 {
+    timers.sleep(longest => longest else 0)
+    fired.append(timers.run(1))
+  }
+
+  // That's the minimum delay after the last sleep that began before the deadline.
+  expect fired == [(tick, 'a')]
+}
+
 test "the alarm doesn't disturb a sleep that leaves it powered" {
   var timers = Timers<Char>.new(narrow, 0)
   timers.sleep(_ => if Simulation.wait_for_interrupt(1000) { 0 } else { 1000 * ms })

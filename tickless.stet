@@ -108,6 +108,15 @@ pub unique type Timers<Tag: Plain> {
     if (old self).is_armed() { @is_armed() }
   }
 
+  // Once a timer is due, no run of calls can put off its interrupt.
+  claim every pub method except [handle_interrupt] {
+    every id: TimerId {
+      if (old self).is_due(id, old @clocks) and @is_due(id, @clocks) {
+        @alarm.rings_no_later_than(old @alarm)
+      }
+    }
+  }
+
   // Nothing but a new date or a sleep moves one clock against another.
   claim every method except [set_date, sleep] { @clocks.has_run_on_from(old @clocks) }
 
@@ -513,6 +522,10 @@ fn Timers.aim_alarm(edit self) {
   claim @is_armed()
   claim identical(self, Timers { ..old self, clocks: @clocks, alarm: @alarm })
   claim @alarm.limits == old @alarm.limits
+  claim every id: TimerId {
+    if @is_due(id, @clocks) { @alarm.rings_no_later_than(old @alarm) }
+  }
+
   claim Hardware.set_alarm called or @alarm.rings_at is none or old @alarm.rings_at is not none
 
   @update_clocks()

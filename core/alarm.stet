@@ -7,6 +7,11 @@ import ../hardware { Hardware, Limits, Ticks }
 pub type Alarm { pub readonly limits: Limits, pub readonly rings_at: i128? = none }
   claim every method { @limits == old @limits }
 
+pub spec fn Alarm.rings_no_later_than(self, before: Alarm) -> Bool {
+  earlier = before.rings_at else return true
+  @rings_at is some(ring) and ring <= earlier
+}
+
 pub fn Alarm.new(limits: Limits) -> Alarm { Alarm { limits } }
 
 // Arranges an interrupt on the tick that's due, or on the way to it. With nothing due, the alarm
@@ -31,9 +36,7 @@ pub fn Alarm.aim(edit self, now: Ticks, due: Ticks?) {
   }
 
   // Once the tick has come, no number of calls can put the alarm off.
-  claim if due == now and old @rings_at is some(earlier) and @rings_at is some(ring) {
-    ring <= earlier
-  }
+  claim if due == now { @rings_no_later_than(old self) }
 
   // rings_at is what the hardware was told.
   claim Hardware.set_alarm.calls.size <= 1

@@ -35,7 +35,7 @@ type Model {
   pending: List<ModelTimer> = [],
   slept: Int = 0,
   date_change: Int = 0,
-  // The tick since which some timer has been due, with no interrupt or sleep in between.
+  // The tick since which some timer has been due, with no interrupt in between.
   overdue_since: Int? = none,
   // How many ticks in a row interrupts have been masked for.
   masked: Int = 0,
@@ -147,7 +147,6 @@ fn sleep(edit timers: Timers<Int>, edit model: Model, edit rng: Rng) {
 
   expect asked == wakers.map(timer => model.time_left(timer)).min()
   model.slept += slept
-  model.overdue_since = none
 }
 
 // The core is only promised an interrupt within half a turn of the counter, so that limits this.

@@ -4,6 +4,7 @@
 - **Does a relative timer on the wall clock count time asleep?** The spec only says that setting the date leaves it alone. Here it does count, as the wall clock does, so it runs on the sleep-counting clock.
 - **What does a repeating wall-clock timer do when the date jumps?** Here, periods that a jump forward skips are reported as missed. After a jump back it waits for its next deadline, and doesn't repeat periods that it has already reported.
 - **Who knows how long the machine slept?** A narrow counter can't, so here the caller says, usually from a battery-backed clock.
+- **May a kernel force a sleep while a timer is due?** Here it can't: `sleep` returns at once, so the kernel has to handle the interrupt or cancel the timer first. A forced sleep would need a call of its own, which an idle loop mustn't use.
 
 ## Rules that must always hold
 1. My timer never fires before its own clock reaches its deadline.
@@ -21,7 +22,7 @@
 - A relative timer on the wall clock reports its firing on the boot clock.
 - A delay counts from the clock's reading, which moves in whole ticks. So it can end up to a tick sooner than a finer clock would say.
 - An appointment that's due but hasn't fired waits again if the date is set back before its deadline.
-- A steady timer never wakes the machine, but one that's already due limits the sleep to 0.
+- A steady timer never wakes the machine.
 - With no timers, the alarm is off if the counter has 64 bits. Otherwise it keeps ringing at its longest delay, or each half turn of the counter if that's shorter.
 - Times are 64-bit nanoseconds, which run out in 2262. So a date, or a sleep, that would take a clock past the start of 2200 is refused with `:out_of_range`. There are no dates before 1970.
 - The core counts up to 2^64 ticks awake, and then panics. That only comes before the nanoseconds run out above 2 GHz, and takes 108 years at 5.4 GHz.

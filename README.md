@@ -47,7 +47,7 @@ This prints `blink at 1 s`, and then the same at 2 s and 3 s. demo/main.stet goe
 | `time_left(id)` | Says how long a timer has to go. |
 | `handle_interrupt(fire)` | Calls `fire` for each timer that's due, with its tag, its deadline and how many periods it `missed`. `fire` can't call the core, so have it wake a task. |
 | `set_date(date)` | Sets the wall clock. |
-| `sleep(power_down)` | Tells `power_down` how long the machine may sleep, and counts the time that it says it slept. |
+| `sleep(power_down)` | Tells `power_down` how long the machine may sleep, and counts the time that it says it slept. While a timer is due, it returns without calling `power_down`. |
 
 For a real board, provide the three operations of the `Hardware` port in hardware.stet. The kernel has to:
 - Call `handle_interrupt` after each alarm, in less than half a turn of the counter. A whole turn between two readings can't be noticed, and the clocks would lose it.
@@ -58,9 +58,9 @@ For a real board, provide the three operations of the `Hardware` port in hardwar
 - **A repeating timer never drifts.** Every call leaves its period alone, and its deadline a whole number of periods after the first. `missed` is exactly the number of its later deadlines that have passed, and the deadline that it keeps is the one after those. It only ends if it's canceled, or if that deadline wouldn't fit in 64 bits.
 - **Setting the date leaves relative timers alone.** It changes no deadline, and no clock but the wall clock, which a relative timer is never on. So a relative timer has as long to go as it had, and an appointment has as long as its deadline is after the new date, each less the time that the calls took.
 - **No timer is lost.** A start keeps the deadline or delay, period and tag that it's given, and is only refused if the core is full or the deadline wouldn't fit. A start or a cancel leaves every other timer alone. An interrupt fires each timer that was due at the last reading of the counter, once, and the most overdue first.
-- **The alarm is always set in time.** After each call, it's been set for no later than the first tick at which a timer is due, or else for within its minimum delay, and for within half a turn of a counter that has under 64 bits. That leaves out a timer that's more than 2^64 ticks from boot. Each delay is within the hardware's limits.
+- **The alarm is always set in time.** After each call, it's been set for no later than the first tick at which a timer is due, or else for within its minimum delay, and for within half a turn of a counter that has under 64 bits. That leaves out a timer that's more than 2^64 ticks from boot. While a timer is due, as of the last reading of the counter, no call puts the alarm off before its interrupt is handled. Each delay is within the hardware's limits.
 - **The clocks neither gain nor lose.** On the simulated board, at any tick rate and counter width, `now` gives the exact length of the ticks that have passed, rounded down to a nanosecond, if it's called within each turn of the counter. Only a new date or a sleep moves one clock against another, and a sleep adds its length to the wall and boot clocks alone.
-- **A sleep isn't allowed to outlast a wall or boot timer,** counting from the last reading of the counter before the call.
+- **A sleep isn't allowed to outlast a wall or boot timer,** counting from the last reading of the counter before the call. It's only skipped if a timer is due.
 
 The claims are in tickless.stet, in the words that terms.stet defines, and those about several calls are in proved.stet. They rest on the proofs in core/, of the heap, the alarm and the arithmetic.
 
@@ -68,7 +68,7 @@ The proofs are about calls that return, and don't rule out a panic. They're chec
 
 ## What's only tested
 - That `handle_interrupt`, `sleep` and `time_left` go by a fresh reading of the counter, and that whatever the counter did during a sleep is ignored.
-- That the alarm doesn't ring, and a sleep isn't cut short, sooner than it has to be. Also that a steady timer that's already due keeps the machine awake.
+- That the alarm doesn't ring, and a sleep isn't cut short, sooner than it has to be.
 - That `report` and `suspend` pass on just what they're given, and that a timer still fires if it falls due while the alarm is being set.
 - That canceling takes logarithmic time. A test checks that it moves at most one entry for each level of the heap. A script times it among 1,024 timers and among 524,288, and fails if it's 25 times slower.
 

@@ -364,6 +364,9 @@ pub fn Timers.handle_interrupt(edit self, fire: fn(Firing<Tag>)) uses Hardware {
 // machine is awake again. Meanwhile the counter may stop, start over or wrap any number of times.
 //
 // If that time would take a clock past latest_date, this fails, and runs on without counting it.
+//
+// While a timer is due, this returns without calling `power_down`. Sleeping loses the alarm, so an
+// idle loop could otherwise put that timer's interrupt off forever.
 pub fn Timers.sleep(edit self, power_down: fn(Nanos?) -> Nanos) fails Refusal uses Hardware {
   claim @has_same_timers(old self)
 
@@ -376,24 +379,32 @@ pub fn Timers.sleep(edit self, power_down: fn(Nanos?) -> Nanos) fails Refusal us
     }
   }
 
+  // It only stays awake for a timer that's due.
+  claim suspend.calls.size <= 1
+  claim suspend called
+    or (succeeds
+      and @clocks.has_run_on_from(old @clocks)
+      and any id: TimerId { @is_due(id, @clocks) })
+
   // The time asleep is added to the wall and boot clocks, unless that's out of range.
-  claim last suspend returned slept
-    and if succeeds {
+  claim every suspend(_, _) returned slept {
+    if succeeds {
       @jump_since(old self, :wall) == slept == @jump_since(old self, :boot)
     } else {
       @jump_since(old self, :wall) == 0 == @jump_since(old self, :boot)
         and max(@clocks.now(:wall), @clocks.now(:boot)) + slept > latest_date
     }
+  }
 
   // The alarm may have been lost, so it has to be set afresh.
   claim after suspend(_, _) returned _ { @alarm.rings_at is none or Hardware.set_alarm called }
 
-  @alarm.stop()
   @update_clocks()
+  if @most_overdue(@clocks) is not none { return }
 
-  // The steady clock stands still in sleep, so its timers only matter if they're due already.
-  longest = if @shortest_wait([:steady]) == 0 { 0 } else { @shortest_wait([:wall, :boot]) }
-  slept = suspend(longest, power_down)
+  // The steady clock stands still in sleep, so its timers don't limit it.
+  @alarm.stop()
+  slept = suspend(@shortest_wait([:wall, :boot]), power_down)
 
   @clocks.restart_from(Hardware.read_counter())
   is_counted = @clocks.add_sleep(slept)
@@ -431,6 +442,7 @@ fn Timers.most_overdue(self, times: Clocks) -> (ClockId, Entry)? {
   claim if result is some((on, first)) {
     @queues[Int(on)].first() == first
       and first.deadline <= times.now(on)
+      and @is_due(TimerId { slot: first.slot, serial: first.serial }, times)
       and @has_none_ahead_of(times.now(on) - first.deadline, first.serial, times)
   } else {
     every id: TimerId { not @is_due(id, times) }

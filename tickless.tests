@@ -251,8 +251,8 @@ test "a steady timer only keeps the machine awake once it's due" {
   _ = timers.start_after(:steady, 30 * ms, 's')
   expect timers.sleep_for(1000 * ms) is none
   Simulation.stay_busy(30)
-  expect timers.sleep_for(0) == 0
-  expect timers.run(99) == [(33, 's')]
+  timers.sleep(_ => panic("the machine has to stay awake"))
+  expect timers.run(99) == [(30, 's')]
 }
 
 test "a kernel that sleeps whenever it's idle still gets its timers" {

@@ -136,7 +136,12 @@ fn set_date(edit timers: Timers<Int>, edit model: Model, edit rng: Rng) {
 }
 
 fn sleep(edit timers: Timers<Int>, edit model: Model, edit rng: Rng) {
-  wakers = model.pending.filter(timer => timer.clock != :steady or model.time_left(timer) == 0)
+  if model.overdue_since is not none {
+    timers.sleep(_ => panic("the machine has to stay awake"))
+    return
+  }
+
+  wakers = model.pending.filter(timer => timer.clock != :steady)
   slept = model.some_time(edit rng, 100)
   var asked: Nanos? = none
   timers.sleep(longest => {

@@ -290,6 +290,14 @@ test "an impossibly long sleep is refused, and the timers run on" {
   expect timers.run(99) == [(10, 'b')]
 }
 
+test "a relative timer counts a sleep after the latest date is set" {
+  var timers = Timers<Char>.new(narrow, 1)
+  _ = timers.start_after(:boot, day, 'b')
+  timers.set_date(latest_date)
+  expect timers.sleep_for(day) == day
+  expect timers.run(99) == [(3, 'b')]
+}
+
 test "a daily alarm rings once a day" {
   var timers = Timers<Char>.new(narrow, 1)
   timers.set_date(today)

@@ -58,6 +58,22 @@ pub fn set_date_before_appointment(
   timers.time_left(timer)
 }
 
+// Whatever date is accepted, relative timers count a sleep that ends within 50 years of boot.
+pub fn set_date_before_sleep(edit timers: Timers<Int>, date: Nanos, time: Nanos) {
+  spec fifty_years = 50 * 365 * 86_400 * 1_000_000_000
+  claim every tickless.suspend(_, _) returned slept {
+    if succeeds {
+      timers.clocks.now(:boot)
+        == (old timers).clocks.now(:boot) + time_between(old timers, timers) + slept
+    } else {
+      timers.clocks.now(:boot) + slept > fifty_years
+    }
+  }
+
+  timers.set_date(date)
+  timers.sleep(_ => time)
+}
+
 spec fn time_between(before: Timers<Int>, later: Timers<Int>) -> Int {
   later.clocks.now(:steady) - before.clocks.now(:steady)
 }

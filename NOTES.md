@@ -24,7 +24,7 @@
 - An appointment that's due but hasn't fired waits again if the date is set back before its deadline.
 - A steady timer never wakes the machine.
 - With no timers, the alarm is off if the counter has 64 bits. Otherwise it keeps ringing at its longest delay, or each half turn of the counter if that's shorter.
-- Times are 64-bit nanoseconds, which run out in 2262. So a date, or a sleep, that would take a clock past the start of 2200 is refused with `:out_of_range`. There are no dates before 1970.
+- Times are 64-bit nanoseconds, which run out in 2262. So a date after the start of 2200 is refused with `:out_of_range`. So is a sleep that would take a clock past the start of 2250, and no clock counts it. There are no dates before 1970.
 - The core counts up to 2^64 ticks awake, and then panics. That only comes before the nanoseconds run out above 2 GHz, and takes 108 years at 5.4 GHz.
 - A delay whose deadline wouldn't fit in 64 bits is refused with `:out_of_range`, and a repeating timer ends when its next deadline wouldn't.
 - An id is only for the core that returned it, and nothing checks that.

@@ -26,7 +26,7 @@ pub type Nanos = clocks.Nanos
 pub type ClockId = clocks.ClockId
 pub type Period = schedule.Period
 
-// The start of the year 2200, which is as far as a clock may jump.
+// The start of the year 2200, which is the latest that the date may be set to.
 pub const latest_date: Nanos = clocks.latest_date
 
 // A slot's number has 32 bits.
@@ -363,7 +363,7 @@ pub fn Timers.handle_interrupt(edit self, fire: fn(Firing<Tag>)) uses Hardware {
 // timer late, or none if no timer needs it to wake. It returns how long it really took, once the
 // machine is awake again. Meanwhile the counter may stop, start over or wrap any number of times.
 //
-// If that time would take a clock past latest_date, this fails, and runs on without counting it.
+// If that time would take a clock into the year 2250, this fails, and runs on without counting it.
 //
 // While a timer is due, this returns without calling `power_down`. Sleeping loses the alarm, so an
 // idle loop could otherwise put that timer's interrupt off forever.
@@ -392,7 +392,7 @@ pub fn Timers.sleep(edit self, power_down: fn(Nanos?) -> Nanos) fails Refusal us
       @jump_since(old self, :wall) == slept == @jump_since(old self, :boot)
     } else {
       @jump_since(old self, :wall) == 0 == @jump_since(old self, :boot)
-        and max(@clocks.now(:wall), @clocks.now(:boot)) + slept > latest_date
+        and max(@clocks.now(:wall), @clocks.now(:boot)) + slept > clocks.latest_waking
     }
   }
 

@@ -218,8 +218,9 @@ test "a date that's too late is refused" {
   expect timers.now(:wall) == 0
 }
 
-test "the latest date is the start of 2200" {
+test "the latest date is the start of 2200, and the latest waking is the start of 2250" {
   expect time.format(Moment.from_ms(latest_date / ms)).starts_with("2200-01-01T00:00:00")
+  expect time.format(Moment.from_ms(clocks.latest_waking / ms)).starts_with("2250-01-01T00:00:00")
 }
 
 // Sleeps for this long, and returns the longest sleep that the core had asked for.

@@ -13,9 +13,13 @@ pub type Nanos = Int where it >= 0
 // time since the start of 1970, and is the only one that can be set.
 pub type ClockId = steady | wall | boot
 
-// The start of the year 2200. Nanos runs out in 2262, so a clock that jumps no further than this
+// The start of the year 2200. Nanos runs out in 2262, so a clock that's set no later than this
 // still has decades to run.
 pub const latest_date: Nanos = 7_258_118_400 * nanos_per_second
+
+// The start of 2250, which is as far as a sleep may take a clock. It has to be long after
+// latest_date, or setting the date could stop sleeps from being counted.
+pub const latest_waking: Nanos = 8_835_955_200 * nanos_per_second
 
 const nanos_per_second = 1_000_000_000
 
@@ -125,13 +129,13 @@ pub fn Clocks.restart_from(edit self, reading: u64) {
   @last_reading = reading
 }
 
-// Returns false, and changes nothing, if the sleep would take a clock past latest_date.
+// Returns false, and changes nothing, if the sleep would take a clock past latest_waking.
 pub fn Clocks.add_sleep(edit self, slept: Nanos) -> Bool {
-  claim result == (old @wall + slept <= latest_date and old @boot + slept <= latest_date)
+  claim result == (old @wall + slept <= latest_waking and old @boot + slept <= latest_waking)
   spec counted = if result { slept } else { 0 }
   claim @steady == old @steady and @wall == old @wall + counted and @boot == old @boot + counted
 
-  if slept > latest_date - max(@wall, @boot) { return false }
+  if slept > latest_waking - max(@wall, @boot) { return false }
   @wall += slept
   @boot += slept
   true

@@ -41,12 +41,12 @@ test "the date moves only the wall clock, and sleep moves all but the steady one
   expect clocks.readings() == [11, 601, 111]
 }
 
-test "a clock can't jump past the latest date" {
+test "a clock can't jump to where it would soon run out" {
   var clocks = clocks_at(1000)
   expect not clocks.set_date(latest_date + 1)
-  expect clocks.set_date(latest_date - 5) and not clocks.add_sleep(6)
+  expect clocks.set_date(latest_date - 5) and not clocks.add_sleep(latest_waking - latest_date + 6)
   expect clocks.readings() == [0, latest_date - 5, 0]
-  expect clocks.set_date(0) and clocks.add_sleep(latest_date)
+  expect clocks.set_date(0) and clocks.add_sleep(latest_waking)
   expect clocks.set_date(0) and not clocks.add_sleep(1)
 }
 

@@ -72,7 +72,7 @@ The proofs are about calls that return, and don't rule out a panic. They're chec
 - That `report` and `suspend` pass on just what they're given, and that a timer still fires if it falls due while the alarm is being set.
 - That canceling takes logarithmic time. A test checks that it moves at most one entry for each level of the heap. A script times it among 1,024 timers and among 524,288, and fails if it's 25 times slower.
 
-Random histories of starts, cancels, date changes, sleeps and late interrupts are compared, tick by tick, with a plain model on six boards, both at boot and decades later. Other tests try periods, missed counts and waits of every size, and an idle counter of every width. A script runs a million timers through a 16-bit alarm.
+Random histories of starts, cancels, date changes, sleeps and late interrupts are compared, tick by tick, with a plain model on six chosen boards and on random ones, both at boot and decades later. Other tests try periods, missed counts and waits of every size, and an idle counter of every width. A script runs a million timers through a 16-bit alarm.
 
 At run time, a guard panics on a negative time, a period below 1 ns or `Limits` that can't work, and when a clock or the count of ticks overflows, as the wall clock does in 2262.
 

@@ -223,3 +223,20 @@ test "the core agrees with a plain model" (seed: u32) {
     }
   }
 }
+
+// Half of the counters and alarms are so narrow that a short history runs into their limits.
+fn some_board(edit rng: Rng) -> Limits {
+  ticks_per_second = u64(1 + rng.below(1 << rng.below(36)))
+  counter_bits = 1 + rng.below(if rng.chance(0.5) { 8 } else { 64 })
+  min_delay = min(u64(rng.below(12)), u64(1) << (counter_bits - 1))
+  longest = rng.next() >> (if rng.chance(0.5) { 60 } else { rng.below(64) })
+  Limits { ticks_per_second, counter_bits, min_delay, max_delay: max(longest, max(min_delay, 1)) }
+}
+
+test "the core agrees with the model on random boards" (seed: u32) {
+  var rng = random.new(seed)
+  limits = some_board(edit rng)
+  with Hardware, Simulation = Board.new(limits, counter: rng.next()) {
+    run_history(limits, each(false, true), edit rng)
+  }
+}

@@ -50,7 +50,9 @@ This prints `blink at 1 s`, and then the same at 2 s and 3 s. demo/main.stet goe
 | `sleep(power_down)` | Tells `power_down` how long the machine may sleep, and counts the time that it says it slept. While a timer is due, it returns without calling `power_down`. |
 
 For a real board, provide the three operations of the `Hardware` port in hardware.stet. The kernel has to:
-- Call `handle_interrupt` after each alarm, in less than half a turn of the counter. A whole turn between two readings can't be noticed, and the clocks would lose it.
+- Call `handle_interrupt` after each alarm, in less than half a turn of the counter. The time that it takes to set the alarm and read the counter comes out of that half. A whole turn between two readings can't be noticed, and the clocks would lose it.
+- Return from each call of `fire` in less than a turn, for the same reason.
+- Have `power_down` return all the time that it took, even if it decides not to sleep. The counter's ticks during that call aren't counted.
 - Make one call at a time, with the alarm's interrupt masked. The core has no lock.
 
 ## What's proved

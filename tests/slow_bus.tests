@@ -39,3 +39,18 @@ test "a timer that falls due while the alarm is being set still fires" (deadline
     expect fired == deadlines.sorted()
   }
 }
+
+test "an interrupt may be late by under half a turn, less the time that the driver takes" {
+  access_time: Ticks = each(0, 1, 3)
+  long_alarm = Limits { ..limits, max_delay: 255 }
+  with Hardware, Simulation = Board.new(long_alarm), Hardware = SlowBus { access_time } {
+    var timers = Timers<u8>.new(long_alarm, 0)
+    expect Simulation.wait_for_interrupt(long_alarm.max_delay)
+    Simulation.stay_busy(127 - 2 * access_time)
+    timers.handle_interrupt(_ => {})
+
+    // The clocks started at the end of the first access.
+    now = timers.now(:steady)
+    expect now == Int(Simulation.elapsed() - access_time) * ms
+  }
+}

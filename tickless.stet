@@ -108,6 +108,9 @@ pub unique type Timers<Tag: Plain> {
     if (old self).is_armed() { @is_armed() }
   }
 
+  // The claims about the alarm go by these limits, so they have to stay the ones given to `new`.
+  claim every method { @alarm.limits == old @alarm.limits }
+
   // Once a timer is due, no run of calls can put off its interrupt.
   claim every pub method except [handle_interrupt] {
     every id: TimerId {
@@ -533,7 +536,6 @@ fn Timers.shortest_wait(self, on: [ClockId]) -> Nanos? {
 fn Timers.aim_alarm(edit self) {
   claim @is_armed()
   claim identical(self, Timers { ..old self, clocks: @clocks, alarm: @alarm })
-  claim @alarm.limits == old @alarm.limits
   claim every id: TimerId {
     if @is_due(id, @clocks) { @alarm.rings_no_later_than(old @alarm) }
   }

@@ -56,10 +56,10 @@ For a real board, provide the three operations of the `Hardware` port in hardwar
 - Make one call at a time, with the alarm's interrupt masked. The core has no lock.
 
 ## What's proved
-- **No timer fires early.** An interrupt only reports a pending timer, with the clock, deadline and tag that it was started with, and only once that clock has reached the deadline. A timer that's canceled or has ended never comes back.
+- **No timer fires early.** An interrupt only reports a pending timer, with the clock, deadline and tag that it was started with, and only once that clock has reached the deadline. For a delay on the wall clock, that's the boot clock. A timer that's canceled or has ended never comes back.
 - **A repeating timer never drifts.** Every call leaves its period alone, and its deadline a whole number of periods after the first. `missed` is exactly the number of its later deadlines that have passed, and the deadline that it keeps is the one after those. It only ends if it's canceled, or if that deadline wouldn't fit in 64 bits.
 - **Setting the date leaves relative timers alone.** It changes no deadline, and no clock but the wall clock, which a relative timer is never on. So a relative timer has as long to go as it had, and an appointment has as long as its deadline is after the new date, each less the time that the calls took. Whatever the new date, a sleep that follows is counted if it ends within 50 years of boot.
-- **No timer is lost.** A start keeps the deadline or delay, period and tag that it's given, and is only refused if the core is full or the deadline wouldn't fit. A start or a cancel leaves every other timer alone. An interrupt fires each timer that was due at the last reading of the counter, once, and the most overdue first.
+- **No timer is lost.** A start keeps the deadline or delay, period and tag that it's given, and is only refused if the core is full or the deadline wouldn't fit. A start or a cancel leaves every other timer alone. An interrupt fires each timer that was due at the last reading of the counter before the call, once, and the most overdue first.
 - **The alarm is always set in time.** After each call, it's been set for no later than the first tick at which a timer is due, or else for within its minimum delay, and for within half a turn of a counter that has under 64 bits. That leaves out a timer that's more than 2^64 ticks from boot. While a timer is due, as of the last reading of the counter, no call puts the alarm off before its interrupt is handled. Each delay is within the hardware's limits.
 - **The clocks neither gain nor lose.** On the simulated board, at any tick rate and counter width, `now` gives the exact length of the ticks that have passed, rounded down to a nanosecond, if it's called within each turn of the counter. Only a new date or a sleep moves one clock against another, and a sleep adds its length to the wall and boot clocks alone.
 - **A sleep isn't allowed to outlast a wall or boot timer,** counting from the last reading of the counter before the call. It's only skipped if a timer is due.
@@ -70,6 +70,7 @@ The proofs are about calls that return, and don't rule out a panic. They're chec
 
 ## What's only tested
 - That `handle_interrupt`, `sleep` and `time_left` go by a fresh reading of the counter, and that whatever the counter did during a sleep is ignored.
+- That `sleep` never calls `power_down` while a timer is due.
 - That the alarm doesn't ring, and a sleep isn't cut short, sooner than it has to be.
 - That `report` and `suspend` pass on just what they're given, and that a timer still fires if it falls due while the alarm is being set.
 - That canceling takes logarithmic time. A test checks that it moves at most one entry for each level of the heap. A script times it among 1,024 timers and among 524,288, and fails if it's 25 times slower.

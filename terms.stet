@@ -2,14 +2,21 @@
 
 part of tickless
 
-// A pending timer, as the claims see it. `deadline` is its next one.
-pub spec data Schedule<Tag: Plain> { clock: ClockId, deadline: Nanos, period: Period?, tag: Tag }
+// A pending timer, as the claims see it. `first` is its first deadline, and `deadline` its next.
+pub spec data Schedule<Tag: Plain> {
+  clock: ClockId,
+  first: Nanos,
+  deadline: Nanos,
+  period: Period?,
+  tag: Tag,
+}
 
 // It's none once the timer has ended.
 pub spec fn Timers.schedule_of(self, id: TimerId) -> Schedule<Tag>? {
-  :pending(Timer { serial, clock, period, tag }) = try @slots.get(id.slot) else return none
+  :pending(Timer { serial, clock, first, period, tag }) = try @slots.get(id.slot) else return none
   if serial != id.serial { return none }
-  Schedule { clock, deadline: (try @queues[Int(clock)].entry_of(id.slot)).deadline, period, tag }
+  deadline = (try @queues[Int(clock)].entry_of(id.slot)).deadline
+  Schedule { clock, first, deadline, period, tag }
 }
 
 pub spec fn Timers.has_same_timers(self, before: Timers<Tag>) -> Bool {
@@ -33,7 +40,7 @@ pub spec fn Timers.room(self) -> Int { @slots.count(state => state is :free(_)) 
 // Whether the firing is for a pending timer whose deadline has come, and has that timer's tag,
 // clock and deadline, and the exact number of its later deadlines that have come too.
 pub spec fn Timers.owes(self, firing: Firing<Tag>) -> Bool {
-  Schedule { clock, deadline, period, tag } = @schedule_of(firing.timer) else return false
+  Schedule { clock, deadline, period, tag, .. } = @schedule_of(firing.timer) else return false
   firing.clock == clock
     and firing.deadline == deadline
     and identical(firing.tag, tag)
@@ -56,6 +63,7 @@ pub spec fn Timers.has_moved_past(self, before: Timers<Tag>, firing: Firing<Tag>
   @schedule_of(firing.timer) is some(schedule)
     and schedule.deadline == next
     and schedule.clock == was.clock
+    and schedule.first == was.first
     and schedule.period == period
     and identical(schedule.tag, was.tag)
 }
@@ -80,6 +88,7 @@ spec fn is_in_order(lateness: Int, serial: Int, next_lateness: Int, next_serial:
 // Whether it's the same timer, with the same deadline or one that's whole periods later.
 pub spec fn Schedule.continues(self, was: Schedule<Tag>) -> Bool {
   @clock == was.clock
+    and @first == was.first
     and @period == was.period
     and identical(@tag, was.tag)
     and if was.period is some(period) {
@@ -87,6 +96,18 @@ pub spec fn Schedule.continues(self, was: Schedule<Tag>) -> Bool {
     } else {
       @deadline == was.deadline
     }
+}
+
+// Whether each repeating appointment has at most two periods to go, or will have once the wall
+// clock reaches its first deadline.
+pub spec fn Timers.has_no_silent_appointment(self) -> Bool {
+  every id: TimerId {
+    if @schedule_of(id) is some(schedule)
+        and schedule.clock == :wall
+        and schedule.period is some(period) {
+      schedule.deadline - max(@clocks.now(:wall), schedule.first) <= 2 * period
+    }
+  }
 }
 
 // Whether the alarm will ring in time for each timer, and within half a turn of a counter that can

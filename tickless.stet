@@ -103,6 +103,11 @@ pub unique type Timers<Tag: Plain> {
     }
   }
 
+  // No history of dates can silence a repeating appointment.
+  claim every pub method {
+    if (old self).has_no_silent_appointment() { @has_no_silent_appointment() }
+  }
+
   // No timer is forgotten.
   claim every pub method {
     if (old self).is_armed() { @is_armed() }
@@ -125,13 +130,16 @@ pub unique type Timers<Tag: Plain> {
 
 // A free slot names the next free one. A pending timer has an entry in its clock's queue.
 type SlotState<Tag: Plain> = free(Slot?) | pending(Timer<Tag>)
-type Timer<Tag: Plain> { serial: Int, clock: ClockId, period: Period?, tag: Tag }
+
+// `first` is the deadline that it was started with. Its next one is in its entry.
+type Timer<Tag: Plain> { serial: Int, clock: ClockId, first: Nanos, period: Period?, tag: Tag }
 
 // Takes over the alarm, and starts each clock at 0. It allocates room for `capacity` pending
 // timers.
 pub fn Timers.new(limits: Limits, capacity: Capacity) -> Timers<Tag> uses Hardware {
   claim result.room() == capacity and every id: TimerId { result.schedule_of(id) is none }
   claim result.is_armed() and result.alarm.limits == limits
+  claim result.has_no_silent_appointment()
 
   // Filling the tables may take longer than a turn of the counter, so the clocks start afterward.
   queues = [Queue.new(capacity), Queue.new(capacity), Queue.new(capacity)]
@@ -196,7 +204,10 @@ pub fn Timers.start_at(
   claim if (old self).room() == 0 { fails :full } else { succeeds }
   claim if fails { identical(self, old self) }
   claim if succeeds {
-    identical(@schedule_of(result), some(Schedule { clock, deadline, period, tag }))
+    identical(
+      @schedule_of(result),
+      some(Schedule { clock, first: deadline, deadline, period, tag }),
+    )
       and (old self).schedule_of(result) is none
       and @has_same_timers_except(old self, result)
       and @room() == (old self).room() - 1
@@ -208,7 +219,7 @@ pub fn Timers.start_at(
   @first_free = next_free
   @free_slots = proof_only(@free_slots[1..])
   @next_serial += 1
-  @slots[slot] = :pending(Timer { serial, clock, period, tag })
+  @slots[slot] = :pending(Timer { serial, clock, first: deadline, period, tag })
 
   is_first = @queues[Int(clock)].insert(Entry { deadline, serial, slot })
 
@@ -238,6 +249,7 @@ pub fn Timers.start_after(
   claim if succeeds {
     @schedule_of(result) is some(schedule)
       and schedule.clock == (if clock == :steady { ClockId.steady } else { :boot })
+      and schedule.first == schedule.deadline
       and schedule.period == period
       and identical(schedule.tag, tag)
       and (old @clocks).now(schedule.clock)

@@ -85,6 +85,34 @@ spec fn is_in_order(lateness: Int, serial: Int, next_lateness: Int, next_serial:
   lateness > next_lateness or (lateness == next_lateness and serial <= next_serial)
 }
 
+// Whether this time is one of the deadlines that the timer was started with.
+pub spec fn Schedule.includes(self, time: Int) -> Bool {
+  period = @period else return time == @first
+  time >= @first and (time - @first) % period == 0
+}
+
+// Whether it's a repeating appointment whose previous deadline has been reported, and is more than
+// a period after this date. A timer only gets past a deadline by reporting it.
+pub spec fn Schedule.goes_back_at(self, date: Nanos) -> Bool {
+  period = @period else return false
+  previous = @deadline - period
+  @clock == :wall and previous >= @first and previous > date + period
+}
+
+// Whether a timer is as it was in `before`, except that one which goes back at this date waits for
+// the earliest deadline of its schedule that's at or after the date.
+pub spec fn Timers.has_followed_date(self, before: Timers<Tag>, id: TimerId, date: Nanos) -> Bool {
+  if before.schedule_of(id) is some(was) and was.goes_back_at(date) and was.period is some(period) {
+    @schedule_of(id) is some(schedule)
+      and identical(schedule, Schedule { ..was, deadline: schedule.deadline })
+      and was.includes(schedule.deadline)
+      and schedule.deadline >= date
+      and (schedule.deadline == was.first or schedule.deadline - period < date)
+  } else {
+    identical(@schedule_of(id), before.schedule_of(id))
+  }
+}
+
 // Whether it's the same timer, with the same deadline or one that's whole periods later.
 pub spec fn Schedule.continues(self, was: Schedule<Tag>) -> Bool {
   @clock == was.clock

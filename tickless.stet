@@ -11,7 +11,7 @@ part terms
 import ./core/alarm { Alarm }
 import ./core/clocks { Clocks }
 import ./core/queue { Entry, Queue, Slot }
-import ./core/schedule { CatchUp, catch_up }
+import ./core/schedule { CatchUp, catch_up, go_back }
 import ./hardware { Hardware, Limits }
 
 // Only the Alarm touches the hardware's alarm, so what it notes is what the hardware was told.
@@ -94,8 +94,16 @@ pub unique type Timers<Tag: Plain> {
     }
   }
 
-  // No call moves a timer off its original schedule.
-  claim every pub method {
+  // Each timer waits for a deadline of its original schedule.
+  claim every id: TimerId {
+    if @schedule_of(id) is some(Schedule { first, deadline, period, .. }) {
+      deadline >= first
+        and if period is some(step) { (deadline - first) % step == 0 } else { deadline == first }
+    }
+  }
+
+  // No call changes that schedule, and only a new date can take a timer back along it.
+  claim every pub method except [set_date] {
     every id: TimerId {
       if (old self).schedule_of(id) is some(was) and @schedule_of(id) is some(schedule) {
         schedule.continues(was)
@@ -169,11 +177,21 @@ pub fn Timers.now(edit self, clock: ClockId) -> Nanos uses Hardware {
 }
 
 // Sets the wall clock. Timers whose deadlines it passes fire at the next interrupt.
+//
+// A repeating appointment goes back if it has reported the deadline before its next one, and that's
+// more than a period after the new date. It then waits for the earliest deadline of its schedule
+// that's at or after the date. So this call takes longer the more appointments there are.
 pub fn Timers.set_date(edit self, date: Nanos) fails Refusal uses Hardware {
   claim fails == (date > latest_date)
 
-  // No deadline changes, and the clocks of relative timers don't jump.
-  claim @has_same_timers(old self) and @jump_since(old self, :boot) == 0
+  // No deadline changes but by that rule, and the clocks of relative timers don't jump.
+  claim if succeeds {
+    every id: TimerId { @has_followed_date(old self, id, date) }
+  } else {
+    @has_same_timers(old self)
+  }
+
+  claim @jump_since(old self, :boot) == 0
 
   // The steady clock only counts on, and the ticks from before this call aren't added to the date.
   claim @clocks.rate == old @clocks.rate and @clocks.now(:steady) >= (old @clocks).now(:steady)
@@ -188,6 +206,7 @@ pub fn Timers.set_date(edit self, date: Nanos) fails Refusal uses Hardware {
 
   @update_clocks()
   if not @clocks.set_date(date) { fail Refusal.out_of_range }
+  @bring_appointments_back(date)
   @aim_alarm()
 }
 
@@ -309,6 +328,10 @@ pub fn Timers.time_left(edit self, id: TimerId) -> Nanos? uses Hardware {
 pub fn Timers.handle_interrupt(edit self, fire: fn(Firing<Tag>)) uses Hardware {
   // Only a pending timer fires, and not before its own clock has reached its deadline.
   claim before report<Tag>(firing, _) { (old self).owes(firing) }
+  claim before report<Tag>(firing, _) {
+    (old self).schedule_of(firing.timer) is some(schedule) and schedule.includes(firing.deadline)
+  }
+
   claim every report<Tag>(firing, _) returned _ {
     (old @clocks).now(firing.clock) <= firing.now <= @clocks.now(firing.clock)
   }
@@ -450,6 +473,35 @@ fn Timers.end_timer(edit self, clock: ClockId, slot: Slot) -> Bool {
   @first_free = slot
   @free_slots = proof_only([Int(slot)] + @free_slots)
   @queues[Int(clock)].remove(slot)
+}
+
+// It goes by the date and not by the wall clock, which runs on meanwhile.
+fn Timers.bring_appointments_back(edit self, date: Nanos) {
+  claim every id: TimerId { @has_followed_date(old self, id, date) }
+  claim @clocks.has_run_on_from(old @clocks)
+  claim identical(self, Timers { ..old self, clocks: @clocks, queues: @queues })
+
+  wall = Int(ClockId.wall)
+  count = @queues[wall].size
+  for position in 0..count {
+    invariant @queues[wall].size == count and @clocks.has_run_on_from(old @clocks)
+    invariant every id: TimerId {
+      if @queues[wall].has_within(position, id.slot) {
+        @has_followed_date(old self, id, date)
+      } else {
+        identical(@schedule_of(id), (old self).schedule_of(id))
+      }
+    }
+
+    Entry { deadline, slot, .. } = @queues[wall].at(position)
+    :pending(timer) = @slots[slot] else panic("a queue only has pending timers")
+    if timer.period is some(period)
+        and go_back(timer.first, period, deadline, date) is some(earlier) {
+      @queues[wall].bring_forward(position, earlier)
+    }
+
+    @update_clocks()  // A long walk could outlast a turn of the counter.
+  }
 }
 
 // Of two timers that fell due together, it's the one that was started first.

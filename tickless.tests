@@ -203,13 +203,15 @@ test "an appointment waits again if the date goes back before its interrupt is h
   expect timers.run(99) == [(25, 'w')]
 }
 
-test "a repeating appointment misses the periods that the date skips, and repeats none" {
+test "a repeating appointment misses the periods that the date skips, and goes back with it" {
   var timers = Timers<Char>.new(narrow, 1)
   _ = timers.start_at(:wall, 10 * ms, 'w', period: 10 * ms)
   timers.set_date(52 * ms)
   expect timers.beats_in(10) == [(3, 10, 4), (8, 60, 0)]
+  timers.set_date(50 * ms)
+  expect timers.beats_in(20) == [(30, 70, 0)]
   timers.set_date(0)
-  expect timers.beats_in(70) == [(80, 70, 0)]
+  expect timers.beats_in(20) == [(40, 10, 0), (50, 20, 0)]
 }
 
 test "a date that's too late is refused" {

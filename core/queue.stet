@@ -19,7 +19,7 @@ pub spec fn Entry.is_before(self, other: Entry) -> Bool {
 }
 
 // The heap is entries[..size]. A slot's position only means anything while the slot is queued.
-pub type Queue { entries: List<Entry>, positions: List<u32>, size: Size = 0 }
+pub type Queue { entries: List<Entry>, positions: List<u32>, pub readonly size: Size = 0 }
 
 const children = 4
 
@@ -39,6 +39,11 @@ pub spec fn Queue.entry_of(self, slot: Slot) -> Entry? {
   position = try @positions.get(slot)
   entry = try @entries.get(position)
   if position < @size and entry.slot == slot { entry } else { none }
+}
+
+// Whether the slot's entry is at one of the first `count` positions.
+pub spec fn Queue.has_within(self, count: Int, slot: Slot) -> Bool {
+  @entry_of(slot) is not none and @positions.get(slot) is some(position) and position < count
 }
 
 // Whether this is `before`, with only this slot's entry changed.
@@ -78,6 +83,17 @@ pub fn Queue.get(self, slot: Slot) -> Entry {
   claim result == @entry_of(slot)
 
   @entries[@positions[slot]]
+}
+
+// Each entry has one position below `size`. They aren't in the order of their deadlines.
+pub fn Queue.at(self, position: Size) -> Entry {
+  proved require @is_valid() and position < @size
+  claim @entry_of(result.slot) == result and not @has_within(position, result.slot)
+  claim every slot: Slot {
+    @has_within(position + 1, slot) == (@has_within(position, slot) or slot == result.slot)
+  }
+
+  @entries[position]
 }
 
 // Returns whether the entry is now the first.
@@ -123,6 +139,20 @@ pub fn Queue.postpone_first(edit self, deadline: Nanos) {
   @sift_down(0, Entry { ..@entries[0], deadline })
 }
 
+// Gives an entry a deadline that's no later. The entries at later positions stay where they are, so
+// a walk up the positions can call this as it goes, and still meet each entry once.
+pub fn Queue.bring_forward(edit self, position: Size, deadline: Nanos) {
+  proved require @is_valid() and position < @size and deadline <= @at(position).deadline
+  spec entry = (old self).at(position)
+  claim @is_valid() and @is_changed_from(old self, entry.slot, Entry { ..entry, deadline })
+  claim @size == old @size
+  claim every slot: Slot {
+    @has_within(position + 1, slot) == (old self).has_within(position + 1, slot)
+  }
+
+  @sift_up(position, Entry { ..@entries[position], deadline })
+}
+
 // Compares (deadline, serial) as a subtraction with a borrow. It doesn't branch, since a processor
 // can't predict the answer.
 fn Entry.precedes(self, other: Entry) -> Bool {
@@ -142,9 +172,11 @@ fn Queue.sift_up(edit self, start: Size, entry: Entry) {
   proved require @is_valid_around(start) and @fits_above_children(start, entry)
   proved require @entry_outside(start, entry.slot) is none
   claim @is_valid() and @is_filled_from(old self, start, entry)
+  claim every i in start + 1..@size { @entries[i] == (old @entries)[i] }
 
   var hole = start
   while hole > 0 and entry.precedes(@entries[parent_of(hole)]) {
+    invariant hole <= start and every i in start + 1..@size { @entries[i] == (old @entries)[i] }
     invariant @is_valid_around(hole) and @fits_above_children(hole, entry)
     invariant every slot: Slot {
       @entry_outside(hole, slot) == (old self).entry_outside(start, slot)

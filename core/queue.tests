@@ -74,3 +74,26 @@ test "a removal moves at most one entry for each level of the heap" {
     expect moved <= levels
   }
 }
+
+test "a walk that brings entries forward meets each one once, and leaves them in order" (
+  seed: u32,
+) {
+  var rng = random.new(seed), queue = Queue.new(120), met = List<Entry>()
+  size = rng.below(121)
+  for serial in 0..size {
+    _ = queue.insert(Entry { deadline: rng.below(50), serial, slot: u32(serial) })
+  }
+
+  for position in 0..size {
+    var entry = queue.at(position)
+    if rng.chance(0.5) {
+      entry.deadline = rng.below(entry.deadline + 1)
+      queue.bring_forward(position, entry.deadline)
+    }
+
+    met.push(entry)
+  }
+
+  met.sort_by(entry => (entry.deadline, entry.serial))
+  expect drain(edit queue) == met.map(entry => Int(entry.slot))
+}

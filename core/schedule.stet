@@ -31,3 +31,21 @@ pub fn catch_up(deadline: Nanos, period: Period, now: Nanos) -> CatchUp {
   latest_passed = deadline + missed * period
   CatchUp { missed, next: latest_passed.checked_add(period) }
 }
+
+// The deadline that an appointment goes back to when the date is set, or none if it keeps `next`.
+// It has reported each deadline from `first` up to the one before `next`. A step back to within a
+// period of that one is taken for a small correction, which mustn't ring the alarm twice.
+pub fn go_back(first: Nanos, period: Period, next: Nanos, date: Nanos) -> Nanos? {
+  claim (result is not none) == (next - period >= first and next - period > date + period)
+
+  // It's the earliest deadline of the schedule that's at or after the date.
+  claim if result is some(earlier) {
+    max(first, date) <= earlier < next
+      and (earlier - first) % period == 0
+      and (earlier == first or earlier - period < date)
+  }
+
+  previous = next - period
+  if previous < first or previous - date <= period { return none }
+  if date <= first { first } else { date + (first - date).floor_mod(period) }
+}

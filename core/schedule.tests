@@ -11,3 +11,23 @@ test "a schedule ends where the clocks do" {
   expect catch_up(1, last, 5) == CatchUp { missed: 0, next: none }
   expect catch_up(0, 1, last) == CatchUp { missed: last, next: none }
 }
+
+test go_back {
+  100, 10, 160, 140 => none
+  100, 10, 160, 139 => 140
+  100, 10, 160, 121 => 130
+  100, 10, 160, 120 => 120
+  100, 10, 160, 101 => 110
+  100, 10, 160, 0   => 100
+  100, 10, 110, 90  => none
+  100, 10, 110, 89  => 100
+  100, 10, 100, 0   => none
+}
+
+test "going back doesn't overflow at the ends of the clock" {
+  last = Int.max_value()
+  expect go_back(0, last, last, last) is none
+  expect go_back(last, last, last, 0) is none
+  expect go_back(0, 1, last, last - 3) == last - 3
+  expect go_back(1, last / 2, last, 0) == 1
+}

@@ -27,12 +27,14 @@ const boards = [
 ]
 
 // A timer's tag is its position in `ids`.
-data ModelTimer { tag: Int, clock: ClockId, deadline: Int, period: Int? }
+data ModelTimer { tag: Int, clock: ClockId, first: Int, deadline: Int, period: Int? }
 
 type Model {
   limits: Limits,
   ids: List<TimerId> = [],
   pending: List<ModelTimer> = [],
+  // The tag and the deadline of each one that has been fired for, or counted as missed.
+  reported: Set<(Int, Int)> = Set(),
   slept: Int = 0,
   date_change: Int = 0,
   // The tick since which some timer has been due, with no interrupt in between.
@@ -64,10 +66,11 @@ fn Model.note_overdue(edit self) {
 fn Model.fire(edit self) -> List<Firing<Int>> {
   var firings = List<Firing<Int>>(), remaining = List<ModelTimer>()
   for timer in @pending {
-    ModelTimer { tag, clock, deadline, period } = timer
+    ModelTimer { tag, clock, deadline, period, .. } = timer
     now = @now(clock)
     var next = deadline, passed = 0
     while next <= now and (passed == 0 or period is not none) {
+      @reported.add((tag, next))
       next += period else 0
       passed += 1
     }
@@ -82,6 +85,19 @@ fn Model.fire(edit self) -> List<Firing<Int>> {
   @pending = remaining
   @overdue_since = none
   firings.sorted_by(firing => (firing.deadline - firing.now, firing.tag))
+}
+
+// An appointment that goes back walks its schedule again from the start.
+fn Model.set_date(edit self, date: Int) {
+  @date_change += date - @now(:wall)
+  for edit timer in @pending {
+    period = timer.period else continue
+    previous = timer.deadline - period
+    if timer.clock == :wall and @reported.has((timer.tag, previous)) and previous > date + period {
+      timer.deadline = timer.first
+      while timer.deadline < date { timer.deadline += period }
+    }
+  }
 }
 
 // Up to about this many ticks' worth of nanoseconds. Half are whole tens of ticks, to make ties.
@@ -104,13 +120,13 @@ fn start(edit timers: Timers<Int>, edit model: Model, edit rng: Rng) {
   } else if rng.chance(0.5) {
     deadline = max(model.now(clock) + delay - model.nanos(10), 0)
     model.ids.push(timers.start_at(clock, deadline, tag, period))
-    model.pending.push(ModelTimer { tag, clock, deadline, period })
+    model.pending.push(ModelTimer { tag, clock, first: deadline, deadline, period })
   } else {
     // A relative sleep counts the same time as its clock, but doesn't see the date change.
     counted_by = if clock == :steady { ClockId.steady } else { :boot }
     deadline = model.now(counted_by) + delay
     model.ids.push(timers.start_after(clock, delay, tag, period))
-    model.pending.push(ModelTimer { tag, clock: counted_by, deadline, period })
+    model.pending.push(ModelTimer { tag, clock: counted_by, first: deadline, deadline, period })
   }
 }
 
@@ -132,7 +148,7 @@ fn cancel(edit timers: Timers<Int>, edit model: Model, edit rng: Rng) {
 fn set_date(edit timers: Timers<Int>, edit model: Model, edit rng: Rng) {
   date = max(model.now(:wall) + model.some_time(edit rng, 120) - model.nanos(60), 0)
   timers.set_date(date)
-  model.date_change += date - model.now(:wall)
+  model.set_date(date)
 }
 
 fn sleep(edit timers: Timers<Int>, edit model: Model, edit rng: Rng) {
@@ -191,7 +207,7 @@ fn skip_decades(edit timers: Timers<Int>, edit model: Model, edit rng: Rng) {
 
   date = rng.below(2 * century)
   timers.set_date(date)
-  model.date_change += date - model.now(:wall)
+  model.set_date(date)
 }
 
 fn run_history(limits: Limits, is_long_after_boot: Bool, edit rng: Rng) {

@@ -145,8 +145,17 @@ fn cancel(edit timers: Timers<Int>, edit model: Model, edit rng: Rng) {
   model.pending.retain(timer => timer.tag != tag)
 }
 
+// Some dates are within a nanosecond of a repeating appointment's earlier deadlines.
+fn Model.some_date(self, edit rng: Rng) -> Int {
+  if rng.choice(@pending) is some(ModelTimer { clock: :wall, deadline, period: some(period), .. }) {
+    deadline - rng.below(5) * period + rng.below(3) - 1
+  } else {
+    @now(:wall) + @some_time(edit rng, 120) - @nanos(60)
+  }
+}
+
 fn set_date(edit timers: Timers<Int>, edit model: Model, edit rng: Rng) {
-  date = max(model.now(:wall) + model.some_time(edit rng, 120) - model.nanos(60), 0)
+  date = max(model.some_date(edit rng), 0)
   timers.set_date(date)
   model.set_date(date)
 }

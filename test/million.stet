@@ -1,4 +1,4 @@
-// A million timers share one 16-bit alarm, and a third of them are canceled.
+// A million timers share one 16-bit alarm.
 
 import random
 import tickless { ClockId, TimerId, Timers }
@@ -16,6 +16,11 @@ const count = 1_000_000
 const second = 1_000_000_000
 
 fn main() {
+  cancel_a_third()
+  put_the_date_right()
+}
+
+fn cancel_a_third() {
   with Hardware, Simulation = Board.new(limits) {
     var timers = Timers<Int>.new(limits, count), rng = random.new(1)
     deadlines = List.filled_by(count, _ => rng.between(1, 60 * second))
@@ -39,5 +44,32 @@ fn main() {
     }
 
     if is_owed.has(true) { panic("a timer never fired") }
+  }
+}
+
+// Each is a daily appointment, which fires at a date that's 1,096 days ahead and then goes back.
+fn put_the_date_right() {
+  day = 86_400 * second
+  with Hardware, Simulation = Board.new(limits) {
+    var timers = Timers<Int>.new(limits, count), rng = random.new(1)
+    deadlines = List.filled_by(count, _ => rng.below(day))
+    for tag, deadline in deadlines { _ = timers.start_at(:wall, deadline, tag, period: day) }
+    timers.set_date(1096 * day)
+    timers.handle_interrupt(_ => {})
+
+    timers.set_date(day / 2)
+    timers.sleep(_ => day - 1)
+
+    var fired = 0, last_deadline = 0
+    timers.handle_interrupt(firing => {
+      first = deadlines[firing.tag]
+      expected = if first < day / 2 { first + day } else { first }
+      if firing.deadline != expected or firing.missed != 0 { panic("a deadline was wrong") }
+      if firing.deadline < last_deadline { panic("an appointment fired out of order") }
+      last_deadline = firing.deadline
+      fired += 1
+    })
+
+    if fired != count { panic("an appointment didn't come back") }
   }
 }

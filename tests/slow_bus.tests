@@ -54,3 +54,30 @@ test "an interrupt may be late by under half a turn, less the time that the driv
     expect now == Int(Simulation.elapsed() - access_time) * ms
   }
 }
+
+// The simulated time only passes at the bus, so the last line is what shows that the counter is
+// read often enough.
+test "setting the date loses no time, though its appointments outlast turns of the counter" {
+  count = 600
+  with Hardware, Simulation = Board.new(limits), Hardware = SlowBus { access_time: 1 } {
+    var timers = Timers<Int>.new(limits, count), fired = List<(Int, Int)>()
+    for tag in 0..count { _ = timers.start_at(:wall, 0, tag, period: 100 * ms) }
+    timers.set_date(1_000_000 * ms)
+    timers.handle_interrupt(_ => {})
+
+    // The date is set at the end of the first access.
+    set_at = Simulation.elapsed() + 1
+    timers.set_date(5000 * ms)
+    took = Simulation.elapsed() - set_at
+    (wall, steady) = (timers.now(:wall), timers.now(:steady))
+    expect wall == (5000 + Int(took) + 1) * ms
+    expect steady == Int(Simulation.elapsed() - 1) * ms
+
+    // Each one goes back by the date that was given, however late its turn came.
+    expect Simulation.wait_for_interrupt(limits.min_delay)
+    timers.handle_interrupt(firing => fired.push((firing.tag, firing.deadline)))
+    expect fired == List.filled_by(count, tag => (tag, 5000 * ms))
+
+    expect took >= count
+  }
+}

@@ -46,19 +46,33 @@ This prints `blink at 1 s`, and then the same at 2 s and 3 s. demo/main.stet goe
 | `cancel(id)` | Stops a timer, or returns false if it had already ended. |
 | `time_left(id)` | Says how long a timer has to go. |
 | `handle_interrupt(fire)` | Calls `fire` for each timer that's due, with its tag, its deadline and how many periods it `missed`. `fire` can't call the core, so have it wake a task. |
-| `set_date(date)` | Sets the wall clock. |
+| `set_date(date)` | Sets the wall clock, which can bring a repeating appointment back (see below). |
 | `sleep(power_down)` | Tells `power_down` how long the machine may sleep, and counts the time that it says it slept. While a timer is due, it returns without calling `power_down`. |
 
 For a real board, provide the three operations of the `Hardware` port in hardware.stet. The kernel has to:
-- Call `handle_interrupt` after each alarm, in less than half a turn of the counter. The time that it takes to set the alarm and read the counter comes out of that half. A whole turn between two readings can't be noticed, and the clocks would lose it.
+- Call `handle_interrupt` after each alarm, in less than half a turn of the counter. The time that it takes to set the alarm and read the counter comes out of that half. If the alarm rings during `set_date`, count from its return. A whole turn between two readings can't be noticed, and the clocks would lose it.
 - Return from each call of `fire` in less than a turn, for the same reason.
 - Have `power_down` return all the time that it took, even if it decides not to sleep. The counter's ticks during that call aren't counted.
 - Make one call at a time, with the alarm's interrupt masked. The core has no lock.
+- Handle the interrupt, or cancel the timer, before it can sleep while a timer is due. No call forces a sleep.
+- Add a tick to a delay that has to be a minimum. A delay counts from the clock's reading, which moves in whole ticks, so it can end up to a tick early in real time.
+- Give an id only to the core that returned it. Nothing checks that, and on another core it can cancel an unrelated timer.
+
+## When the date is set back
+An *appointment* is a timer that `start_at` put on the wall clock. A repeating one has *reported* a deadline once it has fired for it or counted it as missed. Whenever a date is accepted, for each pending repeating appointment:
+- If the deadline just before its next one has been reported, and is more than one period after the new date, the appointment goes back. Its next deadline becomes the earliest of its original schedule that's at or after the new date, and never one before its first. It keeps its id, tag, period and place in ties, and `missed` counts from its new deadline.
+- Otherwise it keeps its next deadline. Exactly one period after the new date isn't more.
+
+The core can't know which date was the wrong one, so the rule has limits:
+- **After a small step back, deadlines that were already reported pass in silence.** A daily alarm that has just rung at 07:00 doesn't ring again if the date is corrected to 06:59. The wait is at most two periods.
+- **After a large one, they fire again.** That alarm is back the next morning when a date three years ahead is put right. But if it's the earlier date that's wrong, a task gets deadlines that it has had before. It can tell by the firing's `deadline`.
+- A timer that ended at a wrong date stays ended, and an appointment whose first deadline was worked out from a wrong date still waits for it.
 
 ## What's proved
 - **No timer fires early.** An interrupt only reports a pending timer, with the clock, deadline and tag that it was started with, and only once that clock has reached the deadline. For a delay on the wall clock, that's the boot clock. A timer that's canceled or has ended never comes back.
-- **A repeating timer never drifts.** Every call leaves its period alone, and its deadline a whole number of periods after the first. `missed` is exactly the number of its later deadlines that have passed, and the deadline that it keeps is the one after those. It only ends if it's canceled, or if that deadline wouldn't fit in 64 bits.
-- **Setting the date leaves relative timers alone.** It changes no deadline, and no clock but the wall clock, which a relative timer is never on. So a relative timer has as long to go as it had, and an appointment has as long as its deadline is after the new date, each less the time that the calls took. Whatever the new date, a sleep that follows is counted if it ends within 50 years of boot.
+- **A repeating timer never drifts.** Every call leaves its period alone, and its deadline a whole number of periods after the first, so it only fires for deadlines of its original schedule. No call but `set_date` makes a deadline earlier. `missed` is exactly the number of its later deadlines that have passed, and the deadline that it keeps is the one after those. It only ends if it's canceled, or if that deadline wouldn't fit in 64 bits.
+- **Setting the date leaves relative timers alone.** It changes no deadline but a repeating appointment's, and no clock but the wall clock, which a relative timer is never on. So a relative timer has as long to go as it had, and a one-shot appointment has as long as its deadline is after the new date, each less the time that the calls took. Whatever the new date, a sleep that follows is counted if it ends within 50 years of boot.
+- **A wrong date can't silence a repeating appointment.** While the wall clock is at or past its first deadline, it never has more than two periods to go, whatever calls came before. An accepted date moves just the appointments that the rule above names, to just the deadline that it gives, and a refused date moves none. The claims take "reported" to mean any deadline of the schedule before the next one.
 - **No timer is lost.** A start keeps the deadline or delay, period and tag that it's given, and is only refused if the core is full or the deadline wouldn't fit. A start or a cancel leaves every other timer alone. An interrupt fires each timer that was due at the last reading of the counter before the call, once, and the most overdue first.
 - **The alarm is always set in time.** After each call, it's been set for no later than the first tick at which a timer is due, or else for within its minimum delay, and for within half a turn of a counter that has under 64 bits. That leaves out a timer that's more than 2^64 ticks from boot. While a timer is due, as of the last reading of the counter, no call puts the alarm off before its interrupt is handled. Each delay is within the hardware's limits.
 - **The clocks neither gain nor lose.** On the simulated board, at any tick rate and counter width, `now` gives the exact length of the ticks that have passed, rounded down to a nanosecond, if it's called within each turn of the counter. Only a new date or a sleep moves one clock against another, and a sleep adds its length to the wall and boot clocks alone.
@@ -70,12 +84,13 @@ The proofs are about calls that return, and don't rule out a panic. They're chec
 
 ## What's only tested
 - That `handle_interrupt`, `sleep` and `time_left` go by a fresh reading of the counter, and that whatever the counter did during a sleep is ignored.
+- That `set_date` reads the counter at each appointment, and that the wall clock counts all the time that this takes, so that a long call loses no time.
 - That `sleep` never calls `power_down` while a timer is due.
 - That the alarm doesn't ring, and a sleep isn't cut short, sooner than it has to be.
 - That `report` and `suspend` pass on just what they're given, and that a timer still fires if it falls due while the alarm is being set.
 - That canceling takes logarithmic time. A test checks that it moves at most one entry for each level of the heap. A script times it among 1,024 timers and among 524,288, and fails if it's 25 times slower.
 
-Random histories of starts, cancels, date changes, sleeps and late interrupts are compared, tick by tick, with a plain model on six chosen boards and on random ones, both at boot and decades later. Other tests try periods, missed counts and waits of every size, and an idle counter of every width. A script runs a million timers through a 16-bit alarm.
+Random histories of starts, cancels, date changes, sleeps and late interrupts are compared, tick by tick, with a plain model on six chosen boards and on random ones, both at boot and decades later. The model keeps its own record of the deadlines that were reported. Other tests try periods, missed counts and waits of every size, and an idle counter of every width. A script runs a million timers through a 16-bit alarm, and brings a million appointments back from a wrong date.
 
 At run time, a guard panics on a negative time, a period below 1 ns or `Limits` that can't work, and when a clock or the count of ticks overflows, as the wall clock does in 2262.
 
@@ -87,3 +102,5 @@ These are nanoseconds for each timer on a 2.5 GHz Xeon, from bench/main.stet. Th
 | 10 | 35 | 30 | 70 |
 | 1,000 | 25 | 25 | 100 |
 | 1,000,000 | 110 | 340 | 620 |
+
+`set_date` visits each appointment, and reads the counter once for each. With a million, that takes about 20 ms, or 60 ms if they all go back. A timer that falls due meanwhile waits for the call to return.

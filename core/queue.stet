@@ -176,7 +176,6 @@ fn Queue.sift_up(edit self, start: Size, entry: Entry) {
 
   var hole = start
   while hole > 0 and entry.precedes(@entries[parent_of(hole)]) {
-    invariant hole <= start and every i in start + 1..@size { @entries[i] == (old @entries)[i] }
     invariant @is_valid_around(hole) and @fits_above_children(hole, entry)
     invariant every slot: Slot {
       @entry_outside(hole, slot) == (old self).entry_outside(start, slot)

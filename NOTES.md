@@ -5,15 +5,17 @@ None.
 
 ## Rules that must always hold
 1. My timer never fires before its own clock reaches its deadline.
-2. My timer is never forgotten. Unless I cancel it, the alarm rings for it within the alarm's minimum delay of its falling due, and once I cancel it, it never fires.
+2. My timer is never forgotten. It's *due* once its clock reaches its next deadline, and *urgent* once its slack has run out too. While the machine is awake, the alarm rings within its minimum delay of the timer's becoming urgent, and no interrupt leaves it behind if it was due when that began. Once I cancel it, it never fires.
 3. Setting the date moves my wall-clock appointments, and leaves my relative sleeps alone.
 4. My repeating timer never drifts from its original schedule, and tells me exactly how many periods I missed.
 5. The clocks neither gain nor lose time, however often the counter wraps. Time asleep counts on the wall and sleep-counting clocks, and not on the steady one.
 6. The alarm is never given a delay that the hardware can't take.
-7. Canceling a timer takes logarithmic time.
+7. Starting, canceling and each firing take logarithmic time, whatever the slacks, and only making the core allocates.
 8. While the wall clock is at or past its first deadline, my repeating appointment never has more than two periods to go, whatever dates were set before.
 9. My repeating timer only ever fires for deadlines of its original schedule, and for none before its clock reaches it.
 10. Setting the date never moves my relative timer or my one-shot appointment's deadline. It never has a deadline reported again, unless the appointment went back by README.md's rule under "When the date is set back".
+11. No sleep is allowed to outlast the slack of my timer, if it wakes the machine.
+12. No slack is wasted. The alarm is never set to ring before some timer is urgent, unless the hardware can't wait that long, and a sleep's limit never ends before some timer that wakes the machine is urgent.
 
 ## Other rules
 - Timers that fire in one interrupt come most overdue first, across all clocks. Ties go to the one that was started first.
@@ -22,9 +24,11 @@ None.
 - A relative timer on the wall clock counts time asleep, and reports its firing on the boot clock.
 - Periods that a jump forward in the date skips are missed.
 - An appointment that's due but hasn't fired waits again if the date is set back before its deadline.
-- A steady timer never wakes the machine.
+- A timer keeps its slack, and whether it wakes the machine, for life. A steady timer never wakes the machine, whatever it's told.
+- If a deadline plus its slack wouldn't fit in 64 bits, the timer is urgent at the latest time that does.
+- The order of firings, the reported deadline, the missed count, the next deadline, the time left and the rule for going back all go by deadlines, and never by slack.
 - The caller says how long the machine slept, since a narrow counter can't.
-- No call forces a sleep while a timer is due.
+- A sleep is skipped while any timer is urgent, even one that doesn't wake the machine, and only then. No call forces one.
 - A delay can end up to a tick early in real time, so whoever needs a minimum adds a tick.
 - An id is only for the core that returned it.
 - With no timers, the alarm is off if the counter has 64 bits. Otherwise it keeps ringing at its longest delay, or each half turn of the counter if that's shorter.

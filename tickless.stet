@@ -561,7 +561,7 @@ fn Timers.take_due(edit self, times: Clocks) -> Firing<Tag>? {
 
   claim identical(@clocks, old @clocks) and @next_serial == old @next_serial
 
-  (clock, Entry { deadline, serial, slot }) = try @most_overdue(times)
+  (clock, Entry { deadline, serial, slot, .. }) = try @most_overdue(times)
   now = times.now(clock)
   :pending(timer) = @slots[slot] else panic("a queue only has pending timers")
   CatchUp { missed, next } = if timer.period is some(period) {

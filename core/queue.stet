@@ -3,15 +3,17 @@
 // It's a heap that remembers where each timer is, so that any of them can be taken out in
 // logarithmic time. A node has four children, which halves the levels that a binary heap would
 // have. All of its memory is allocated at the start.
+//
+// The first timer to be due needn't be the first to be urgent. urgency.stet keeps track of that.
 
-part queue_proofs
+part urgency, queue_proofs
 
 import ./clocks { Nanos }
 
 // Says which timer an entry is for. It's below the queue's capacity.
 pub type Slot = u32
 
-pub data Entry { deadline: Nanos, serial: Int, slot: Slot }
+pub data Entry { deadline: Nanos, serial: Int, slot: Slot, slack: Nanos = 0, wakes: Bool = true }
 
 // Of two entries with the same deadline, the one with the lower serial number comes first.
 pub spec fn Entry.is_before(self, other: Entry) -> Bool {
@@ -19,7 +21,13 @@ pub spec fn Entry.is_before(self, other: Entry) -> Bool {
 }
 
 // The heap is entries[..size]. A slot's position only means anything while the slot is queued.
-pub type Queue { entries: List<Entry>, positions: List<u32>, pub readonly size: Size = 0 }
+pub type Queue {
+  entries: List<Entry>,
+  positions: List<u32>,
+  pub readonly size: Size = 0,
+  summaries: List<Summary>,
+  has_had_options: Bool = false,
+}
 
 const children = 4
 
@@ -59,6 +67,7 @@ pub fn Queue.new(capacity: Size) -> Queue {
   Queue {
     entries: List.filled(capacity, Entry { deadline: 0, serial: 0, slot: 0 }),
     positions: List.filled(capacity, u32(0)),
+    summaries: List.filled(capacity, Summary { awake: none, asleep: none }),
   }
 }
 
@@ -96,36 +105,45 @@ pub fn Queue.at(self, position: Size) -> Entry {
   @entries[position]
 }
 
-// Returns whether the entry is now the first.
+// Returns whether the entry is urgent sooner than any other.
 pub fn Queue.insert(edit self, entry: Entry) -> Bool {
   require @size < @entries.size
   proved require @is_valid() and @entry_of(entry.slot) is none
   claim @is_valid() and @is_changed_from(old self, entry.slot, entry)
-  claim result == (@first() == entry)
+  claim result == (@first_urgent(:awake) != (old self).first_urgent(:awake))
 
+  is_soonest = if @first_urgent(:awake) is some(soonest) {
+    entry.urgent_at() < soonest
+  } else {
+    true
+  }
+
+  if entry.has_options() { @has_had_options = true }
   @size += 1
   @sift_up(@size - 1, entry)
-  @positions[entry.slot] == 0
+  @summarize_from(@size - 1)
+  is_soonest
 }
 
-// Returns whether the slot's entry was the first.
+// Returns whether the slot's entry was the first, or was urgent sooner than any other.
 pub fn Queue.remove(edit self, slot: Slot) -> Bool {
   proved require @is_valid() and @entry_of(slot) is not none
   claim @is_valid() and @is_changed_from(old self, slot, none)
-  claim result == ((old self).first()?.slot == slot)
+  claim result
+    == ((old self).first()?.slot == slot
+      or @first_urgent(:awake) != (old self).first_urgent(:awake))
 
   hole = Int(@positions[slot])
-  @size -= 1
-  if hole < @size {
-    last = @entries[@size]
-    if hole > 0 and last.precedes(@entries[parent_of(hole)]) {
-      @sift_up(hole, last)
-    } else {
-      @sift_down(hole, last)
-    }
+  if not @has_had_options {
+    _ = @close_up(hole)
+    return hole == 0
   }
 
-  hole == 0
+  was_urgent_at = @first_urgent(:awake)
+  lowest = @close_up(hole)
+  if lowest < @size { @summarize_from(lowest) }
+  if @size > 0 { @summarize_from(parent_of(@size)) }  // That entry has lost its last child.
+  hole == 0 or @first_urgent(:awake) != was_urgent_at
 }
 
 // Gives the first entry another deadline.
@@ -136,7 +154,7 @@ pub fn Queue.postpone_first(edit self, deadline: Nanos) {
     and @is_changed_from(old self, first.slot, Entry { ..first, deadline })
   claim @is_valid()
 
-  @sift_down(0, Entry { ..@entries[0], deadline })
+  @summarize_from(@sift_down(0, Entry { ..@entries[0], deadline }))
 }
 
 // Gives an entry a deadline that's no later. The entries at later positions stay where they are, so
@@ -151,6 +169,7 @@ pub fn Queue.bring_forward(edit self, position: Size, deadline: Nanos) {
   }
 
   @sift_up(position, Entry { ..@entries[position], deadline })
+  @summarize_from(position)
 }
 
 // Compares (deadline, serial) as a subtraction with a borrow. It doesn't branch, since a processor
@@ -165,6 +184,20 @@ fn parent_of(position: Size) -> Size {
   require position > 0
 
   (position - 1) / children
+}
+
+// Fills the hole with the last entry, and returns the lowest position whose entry was replaced.
+fn Queue.close_up(edit self, hole: Size) -> Size {
+  @size -= 1
+  if hole == @size { return hole }
+
+  last = @entries[@size]
+  if hole > 0 and last.precedes(@entries[parent_of(hole)]) {
+    @sift_up(hole, last)
+    hole
+  } else {
+    @sift_down(hole, last)
+  }
 }
 
 // Moves the hole toward the root until the entry fits in it.
@@ -188,8 +221,8 @@ fn Queue.sift_up(edit self, start: Size, entry: Entry) {
   @put(hole, entry)
 }
 
-// Moves the hole toward the leaves until the entry fits in it.
-fn Queue.sift_down(edit self, start: Size, entry: Entry) {
+// Moves the hole toward the leaves until the entry fits in it, and returns where that is.
+fn Queue.sift_down(edit self, start: Size, entry: Entry) -> Size {
   proved require @is_valid_around(start) and @fits_below_parent(start, entry)
   proved require @entry_outside(start, entry.slot) is none
   claim @is_valid() and @is_filled_from(old self, start, entry)
@@ -208,6 +241,7 @@ fn Queue.sift_down(edit self, start: Size, entry: Entry) {
   }
 
   @put(hole, entry)
+  hole
 }
 
 // The position of the earliest entry among a node's children. Every node but one has all four, and

@@ -97,3 +97,59 @@ test "a walk that brings entries forward meets each one once, and leaves them in
   met.sort_by(entry => (entry.deadline, entry.serial))
   expect drain(edit queue) == met.map(entry => Int(entry.slot))
 }
+
+fn first_urgent_of(entries: [Entry], mode: Mode) -> i128? {
+  entries
+    .filter(entry => mode is :awake or entry.wakes)
+    .map(entry => min(i128(entry.deadline) + entry.slack, Int.max_value()))
+    .min()
+}
+
+// The first entries have no options, so the summaries start in a heap that's already deep. With a
+// large share, the most urgent entry is often at the bottom.
+test "a queue knows when its first entry is urgent, whatever is done to it" (seed: u32) {
+  start = each(0, Int.max_value() - 1000)
+  share_with_options = each(0.5, 0.95, 1.0)
+  var rng = random.new(seed), queue = Queue.new(120), model = List<Entry>()
+  for serial in 0..400 {
+    var entry = Entry { deadline: start + rng.below(900), serial, slot: u32(rng.below(120)) }
+    if serial >= 30 and rng.chance(share_with_options) {
+      entry.slack = if rng.chance(0.1) { 0 } else { rng.below(5000) }
+      entry.wakes = rng.chance(0.3)
+    }
+
+    was = first_urgent_of(model, :awake)
+    if model.find_where(other => other.slot == entry.slot) is some(at) {
+      match rng.below(3) {
+        0 => {
+          _ = model.remove(at)
+          expect queue.remove(entry.slot) == (at == 0 or first_urgent_of(model, :awake) != was)
+        }
+        1 => {
+          model[0].deadline = max(model[0].deadline, entry.deadline)
+          queue.postpone_first(model[0].deadline)
+        }
+        else => {
+          model[at].deadline = min(model[at].deadline, entry.deadline)
+          queue.bring_forward(queue.positions[entry.slot], model[at].deadline)
+        }
+      }
+    } else {
+      model.push(entry)
+      expect queue.insert(entry) == (first_urgent_of(model, :awake) != was)
+    }
+
+    model.sort_by(other => (other.deadline, other.serial))
+    for mode in Mode.all {
+      expect queue.first_urgent(mode) == first_urgent_of(model, mode)
+    }
+  }
+
+  // Taking out the most urgent each time shows every summary that's below it.
+  mode = Mode.all[rng.below(2)]
+  for entry in model.sorted_by(entry => first_urgent_of([entry], mode) else -1) {
+    _ = queue.remove(entry.slot)
+    model.retain(other => other != entry)
+    expect queue.first_urgent(mode) == first_urgent_of(model, mode)
+  }
+}

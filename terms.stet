@@ -9,14 +9,15 @@ pub spec data Schedule<Tag: Plain> {
   deadline: Nanos,
   period: Period?,
   tag: Tag,
+  slack: Nanos = 0,
 }
 
 // It's none once the timer has ended.
 pub spec fn Timers.schedule_of(self, id: TimerId) -> Schedule<Tag>? {
   :pending(Timer { serial, clock, first, period, tag }) = try @slots.get(id.slot) else return none
   if serial != id.serial { return none }
-  deadline = (try @queues[Int(clock)].entry_of(id.slot)).deadline
-  Schedule { clock, first, deadline, period, tag }
+  Entry { deadline, slack, .. } = try @queues[Int(clock)].entry_of(id.slot)
+  Schedule { clock, first, deadline, period, tag, slack }
 }
 
 pub spec fn Timers.has_same_timers(self, before: Timers<Tag>) -> Bool {
@@ -65,11 +66,19 @@ pub spec fn Timers.has_moved_past(self, before: Timers<Tag>, firing: Firing<Tag>
     and schedule.clock == was.clock
     and schedule.first == was.first
     and schedule.period == period
+    and schedule.slack == was.slack
     and identical(schedule.tag, was.tag)
 }
 
 internal spec fn Timers.is_due(self, id: TimerId, times: Clocks) -> Bool {
   @schedule_of(id) is some(schedule) and schedule.deadline <= times.now(schedule.clock)
+}
+
+// When the timer's slack runs out, or the latest time that a clock can show if that's sooner.
+pub spec fn Schedule.urgent_at(self) -> Int { min(@deadline + @slack, Int.max_value()) }
+
+spec fn Timers.is_urgent(self, id: TimerId, times: Clocks) -> Bool {
+  @schedule_of(id) is some(schedule) and schedule.urgent_at() <= times.now(schedule.clock)
 }
 
 // Whether no pending timer is more overdue than this, or as overdue and started before this serial.
@@ -118,6 +127,7 @@ pub spec fn Schedule.continues(self, was: Schedule<Tag>) -> Bool {
   @clock == was.clock
     and @first == was.first
     and @period == was.period
+    and @slack == was.slack
     and identical(@tag, was.tag)
     and if was.period is some(period) {
       @deadline >= was.deadline and (@deadline - was.deadline) % period == 0
@@ -138,14 +148,14 @@ pub spec fn Timers.has_no_silent_appointment(self) -> Bool {
   }
 }
 
-// Whether the alarm will ring in time for each timer, and within half a turn of a counter that can
-// wrap.
+// Whether the alarm will ring by the time that each timer is urgent, and within half a turn of a
+// counter that can wrap.
 pub spec fn Timers.is_armed(self) -> Bool {
   bits = @alarm.limits.counter_bits
   (bits == 64 or (@alarm.rings_at is some(ring) and ring <= @clocks.ticks + (1 << (bits - 1))))
     and every id: TimerId {
       if @schedule_of(id) is some(schedule) {
-        rings_within(@alarm, @clocks, schedule.deadline - @clocks.now(schedule.clock))
+        rings_within(@alarm, @clocks, schedule.urgent_at() - @clocks.now(schedule.clock))
       }
     }
 }
@@ -159,8 +169,8 @@ spec fn rings_within(alarm: Alarm, times: Clocks, wait: Int) -> Bool {
       and (ring <= times.ticks + alarm.limits.min_delay or times.length_of(ring - 1) < end))
 }
 
-// How long the timer has to go, as these clocks stand.
-spec fn Schedule.wait(self, times: Clocks) -> Int { max(@deadline - times.now(@clock), 0) }
+// How long it is until the timer is urgent, as these clocks stand.
+spec fn Schedule.wait(self, times: Clocks) -> Int { max(@urgent_at() - times.now(@clock), 0) }
 
 // How much further a clock has gone since `before` than the steady clock has.
 spec fn Timers.jump_since(self, before: Timers<Tag>, clock: ClockId) -> Int {

@@ -124,10 +124,10 @@ pub unique type Timers<Tag: Plain> {
   // The claims about the alarm go by these limits, so they have to stay the ones given to `new`.
   claim every method { @alarm.limits == old @alarm.limits }
 
-  // Once a timer is due, no run of calls can put off its interrupt.
+  // Once a timer is urgent, no run of calls can put off its interrupt.
   claim every pub method except [handle_interrupt] {
     every id: TimerId {
-      if (old self).is_due(id, old @clocks) and @is_due(id, @clocks) {
+      if (old self).is_urgent(id, old @clocks) and @is_urgent(id, @clocks) {
         @alarm.rings_no_later_than(old @alarm)
       }
     }
@@ -210,22 +210,26 @@ pub fn Timers.set_date(edit self, date: Nanos) fails Refusal uses Hardware {
   @aim_alarm()
 }
 
-// Starts a timer that fires when the clock reaches the deadline. If it already has, the timer fires
-// at the next interrupt, which comes as soon as the alarm allows. With a period, it fires again at
-// each multiple of that after the deadline, until it's canceled.
+// Starts a timer that's due when the clock reaches the deadline, and fires at the next interrupt
+// from then on. With a period, it's due again at each multiple of that after the deadline, until
+// it's canceled.
+//
+// It may wait for `slack` after each deadline, to share another timer's interrupt. Then it's
+// urgent, and gets one of its own as soon as the alarm allows.
 pub fn Timers.start_at(
   edit self,
   clock: ClockId,
   deadline: Nanos,
   tag: Tag,
   period: Period? = none,
+  slack: Nanos = 0,
 ) -> TimerId fails Refusal uses Hardware {
   claim if (old self).room() == 0 { fails :full } else { succeeds }
   claim if fails { identical(self, old self) }
   claim if succeeds {
     identical(
       @schedule_of(result),
-      some(Schedule { clock, first: deadline, deadline, period, tag }),
+      some(Schedule { clock, first: deadline, deadline, period, tag, slack }),
     )
       and (old self).schedule_of(result) is none
       and @has_same_timers_except(old self, result)
@@ -240,29 +244,23 @@ pub fn Timers.start_at(
   @next_serial += 1
   @slots[slot] = :pending(Timer { serial, clock, first: deadline, period, tag })
 
-  is_first = @queues[Int(clock)].insert(Entry { deadline, serial, slot })
+  is_soonest = @queues[Int(clock)].insert(Entry { deadline, serial, slot, slack })
 
-  // If it isn't the first, the alarm is already aimed at a timer on this clock that's due no later.
-  proof if not is_first and @queues[Int(clock)].first() is some(first) {
-    prove (old self).schedule_of(TimerId { slot: first.slot, serial: first.serial }) is some(ahead)
-      and ahead.clock == clock
-      and ahead.deadline <= deadline
-    prove if (old self).is_armed() { rings_within(@alarm, @clocks, deadline - @clocks.now(clock)) }
-  }
-
-  if is_first { @aim_alarm() }
+  // Otherwise the alarm is already aimed at a timer on this clock that's urgent no later.
+  if is_soonest { @aim_alarm() }
   TimerId { slot, serial }
 }
 
 // Starts a timer that fires when the clock has gone on by `delay`, and then once each period if it
 // has one. Setting the date mustn't move it, so a delay on the wall clock runs on the boot clock,
-// which differs in nothing else.
+// which differs in nothing else. The options are those of `start_at`.
 pub fn Timers.start_after(
   edit self,
   clock: ClockId,
   delay: Nanos,
   tag: Tag,
   period: Period? = none,
+  slack: Nanos = 0,
 ) -> TimerId fails Refusal uses Hardware {
   // It counts sleep unless it's on the steady clock, and it's never on the clock that can be set.
   claim if succeeds {
@@ -270,6 +268,7 @@ pub fn Timers.start_after(
       and schedule.clock == (if clock == :steady { ClockId.steady } else { :boot })
       and schedule.first == schedule.deadline
       and schedule.period == period
+      and schedule.slack == slack
       and identical(schedule.tag, tag)
       and (old @clocks).now(schedule.clock)
         <= schedule.deadline - delay
@@ -292,7 +291,7 @@ pub fn Timers.start_after(
 
   runs_on = if clock is :wall { ClockId.boot } else { clock }
   deadline = @now(runs_on).checked_add(delay) else fail Refusal.out_of_range
-  @start_at(runs_on, deadline, tag, period)
+  @start_at(runs_on, deadline, tag, period, slack)
 }
 
 // Returns false if the timer had already ended. Either way, it won't fire after this. It takes
@@ -304,8 +303,8 @@ pub fn Timers.cancel(edit self, id: TimerId) -> Bool uses Hardware {
   claim if result { @has_ended(id) }
 
   timer = @pending(id) else return false
-  was_first = @end_timer(timer.clock, id.slot)
-  if was_first { @aim_alarm() }
+  was_ahead = @end_timer(timer.clock, id.slot)
+  if was_ahead { @aim_alarm() }
   true
 }
 
@@ -323,8 +322,8 @@ pub fn Timers.time_left(edit self, id: TimerId) -> Nanos? uses Hardware {
   max(deadline - @now(clock), 0)
 }
 
-// Fires each timer that's due, the most overdue first, and sets the alarm for the rest. A call when
-// the alarm hasn't rung is harmless.
+// Fires each timer that's due, urgent or not, and sets the alarm for the rest. The most overdue
+// come first. A kernel that's awake anyway can call this although the alarm hasn't rung.
 pub fn Timers.handle_interrupt(edit self, fire: fn(Firing<Tag>)) uses Hardware {
   // Only a pending timer fires, and not before its own clock has reached its deadline.
   claim before report<Tag>(firing, _) { (old self).owes(firing) }
@@ -397,14 +396,14 @@ pub fn Timers.handle_interrupt(edit self, fire: fn(Firing<Tag>)) uses Hardware {
   @aim_alarm()
 }
 
-// Puts the machine to sleep. `power_down` is given the longest that it can sleep without making a
-// timer late, or none if no timer needs it to wake. It returns how long it really took, once the
+// Puts the machine to sleep. `power_down` is given the time until a timer that wakes it is urgent,
+// or none if no timer needs it to wake. It returns how long it really took, once the
 // machine is awake again. Meanwhile the counter may stop, start over or wrap any number of times.
 //
 // If that time would take a clock into the year 2250, this fails, and runs on without counting it.
 //
-// While a timer is due, this returns without calling `power_down`. Sleeping loses the alarm, so an
-// idle loop could otherwise put that timer's interrupt off forever.
+// While a timer is urgent, this returns without calling `power_down`. Sleeping loses the alarm, so
+// an idle loop could otherwise put that timer's interrupt off forever.
 pub fn Timers.sleep(edit self, power_down: fn(Nanos?) -> Nanos) fails Refusal uses Hardware {
   claim @has_same_timers(old self)
 
@@ -417,12 +416,12 @@ pub fn Timers.sleep(edit self, power_down: fn(Nanos?) -> Nanos) fails Refusal us
     }
   }
 
-  // It only stays awake for a timer that's due.
+  // It only stays awake for a timer that's urgent.
   claim suspend.calls.size <= 1
   claim suspend called
     or (succeeds
       and @clocks.has_run_on_from(old @clocks)
-      and any id: TimerId { @is_due(id, @clocks) })
+      and any id: TimerId { @is_urgent(id, @clocks) })
 
   // The time asleep is added to the wall and boot clocks, unless that's out of range.
   claim every suspend(_, _) returned slept {
@@ -438,7 +437,7 @@ pub fn Timers.sleep(edit self, power_down: fn(Nanos?) -> Nanos) fails Refusal us
   claim after suspend(_, _) returned _ { @alarm.rings_at is none or Hardware.set_alarm called }
 
   @update_clocks()
-  if @most_overdue(@clocks) is not none { return }
+  if @shortest_wait(ClockId.all) == 0 { return }
 
   // The steady clock stands still in sleep, so its timers don't limit it.
   @alarm.stop()
@@ -465,7 +464,7 @@ fn Timers.pending(self, id: TimerId) -> Timer<Tag>? {
   if timer.serial == id.serial { timer } else { none }
 }
 
-// Returns whether the timer was the first in its queue.
+// Returns whether the timer was the first in its queue, or was urgent sooner than the rest of it.
 fn Timers.end_timer(edit self, clock: ClockId, slot: Slot) -> Bool {
   proved require serial_on(clock, @slots.get(slot)) is not none
 
@@ -579,7 +578,7 @@ fn Timers.take_due(edit self, times: Clocks) -> Firing<Tag>? {
   Firing { timer: TimerId { slot, serial }, tag: timer.tag, clock, deadline, now, missed }
 }
 
-// How long it is until a timer on one of these clocks is due, or none if they have no timers.
+// How long it is until a timer on one of these clocks is urgent, or none if they have no timers.
 fn Timers.shortest_wait(self, on: [ClockId]) -> Nanos? {
   claim every id: TimerId {
     if @schedule_of(id) is some(schedule) and on.has(schedule.clock) {
@@ -589,8 +588,8 @@ fn Timers.shortest_wait(self, on: [ClockId]) -> Nanos? {
 
   var shortest: Nanos? = none
   for clock in on {
-    entry = @queues[Int(clock)].first() else continue
-    wait = max(entry.deadline - @clocks.now(clock), 0)
+    urgent_at = @queues[Int(clock)].first_urgent(:awake) else continue
+    wait = max(urgent_at - @clocks.now(clock), 0)
     shortest = min(wait, shortest else wait)
   }
 
@@ -601,12 +600,12 @@ fn Timers.aim_alarm(edit self) {
   claim @is_armed()
   claim identical(self, Timers { ..old self, clocks: @clocks, alarm: @alarm })
   claim every id: TimerId {
-    if @is_due(id, @clocks) { @alarm.rings_no_later_than(old @alarm) }
+    if @is_urgent(id, @clocks) { @alarm.rings_no_later_than(old @alarm) }
   }
 
   claim Hardware.set_alarm called or @alarm.rings_at is none or old @alarm.rings_at is not none
 
   @update_clocks()
-  due = if @shortest_wait(ClockId.all) is some(wait) { @clocks.tick_after(wait) } else { none }
-  @alarm.aim(@clocks.ticks, due)
+  urgent = if @shortest_wait(ClockId.all) is some(wait) { @clocks.tick_after(wait) } else { none }
+  @alarm.aim(@clocks.ticks, urgent)
 }

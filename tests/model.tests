@@ -27,18 +27,20 @@ const boards = [
 ]
 
 // A timer's tag is its position in `ids`.
-data ModelTimer { tag: Int, clock: ClockId, first: Int, deadline: Int, period: Int? }
+data ModelTimer { tag: Int, clock: ClockId, first: Int, deadline: Int, period: Int?, slack: Int }
 
 type Model {
   limits: Limits,
+  // The chance that a new timer is given each option.
+  option_chance: F64,
   ids: List<TimerId> = [],
   pending: List<ModelTimer> = [],
   // The tag and the deadline of each one that has been fired for, or counted as missed.
   reported: Set<(Int, Int)> = Set(),
   slept: Int = 0,
   date_change: Int = 0,
-  // The tick since which some timer has been due, with no interrupt in between.
-  overdue_since: Int? = none,
+  // The tick since which some timer has been urgent, with no interrupt in between.
+  urgent_since: Int? = none,
   // How many ticks in a row interrupts have been masked for.
   masked: Int = 0,
 }
@@ -57,9 +59,14 @@ fn Model.now(self, clock: ClockId) -> Int {
 
 fn Model.time_left(self, timer: ModelTimer) -> Int { max(timer.deadline - @now(timer.clock), 0) }
 
-fn Model.note_overdue(edit self) {
-  is_overdue = @pending.any(timer => @time_left(timer) == 0)
-  @overdue_since = if is_overdue { @overdue_since else tick() } else { none }
+fn Model.time_until_urgent(self, timer: ModelTimer) -> Int {
+  urgent_at = timer.deadline.checked_add(timer.slack) else Int.max_value()
+  max(urgent_at - @now(timer.clock), 0)
+}
+
+fn Model.note_urgent(edit self) {
+  is_urgent = @pending.any(timer => @time_until_urgent(timer) == 0)
+  @urgent_since = if is_urgent { @urgent_since else tick() } else { none }
 }
 
 // Walks each schedule one period at a time, and returns the firings that are owed.
@@ -83,7 +90,7 @@ fn Model.fire(edit self) -> List<Firing<Int>> {
   }
 
   @pending = remaining
-  @overdue_since = none
+  @urgent_since = none
   firings.sorted_by(firing => (firing.deadline - firing.now, firing.tag))
 }
 
@@ -105,6 +112,15 @@ fn Model.some_time(self, edit rng: Rng, ticks: Int) -> Int {
   if rng.chance(0.5) { @nanos(rng.below(ticks) / 10 * 10) } else { rng.below(@nanos(ticks) + 1) }
 }
 
+fn Model.some_slack(self, edit rng: Rng) -> Int {
+  if not rng.chance(@option_chance) { return 0 }
+  if rng.chance(0.1) {
+    Int.max_value() - @some_time(edit rng, 90)
+  } else {
+    @some_time(edit rng, 90)
+  }
+}
+
 fn start(edit timers: Timers<Int>, edit model: Model, edit rng: Rng) {
   tag = model.ids.size
   clock = ClockId.all[rng.below(3)]
@@ -115,18 +131,26 @@ fn start(edit timers: Timers<Int>, edit model: Model, edit rng: Rng) {
     none
   }
 
+  slack = model.some_slack(edit rng)
   if model.pending.size == capacity {
-    expect timers.start_after(clock, delay, tag, period) fails :full
+    expect timers.start_after(clock, delay, tag, period, slack) fails :full
   } else if rng.chance(0.5) {
     deadline = max(model.now(clock) + delay - model.nanos(10), 0)
-    model.ids.push(timers.start_at(clock, deadline, tag, period))
-    model.pending.push(ModelTimer { tag, clock, first: deadline, deadline, period })
+    model.ids.push(timers.start_at(clock, deadline, tag, period, slack))
+    model.pending.push(ModelTimer { tag, clock, first: deadline, deadline, period, slack })
   } else {
     // A relative sleep counts the same time as its clock, but doesn't see the date change.
     counted_by = if clock == :steady { ClockId.steady } else { :boot }
     deadline = model.now(counted_by) + delay
-    model.ids.push(timers.start_after(clock, delay, tag, period))
-    model.pending.push(ModelTimer { tag, clock: counted_by, first: deadline, deadline, period })
+    model.ids.push(timers.start_after(clock, delay, tag, period, slack))
+    model.pending.push(ModelTimer {
+      tag,
+      clock: counted_by,
+      first: deadline,
+      deadline,
+      period,
+      slack,
+    })
   }
 }
 
@@ -161,7 +185,7 @@ fn set_date(edit timers: Timers<Int>, edit model: Model, edit rng: Rng) {
 }
 
 fn sleep(edit timers: Timers<Int>, edit model: Model, edit rng: Rng) {
-  if model.overdue_since is not none {
+  if model.urgent_since is not none {
     timers.sleep(_ => panic("the machine has to stay awake"))
     return
   }
@@ -175,7 +199,7 @@ fn sleep(edit timers: Timers<Int>, edit model: Model, edit rng: Rng) {
     slept
   })
 
-  expect asked == wakers.map(timer => model.time_left(timer)).min()
+  expect asked == wakers.map(timer => model.time_until_urgent(timer)).min()
   model.slept += slept
 }
 
@@ -186,25 +210,28 @@ fn stay_busy(edit model: Model, ticks: Int) {
     if model.masked + 1 >= half_turn { return }
     model.masked += 1
     Simulation.stay_busy(1)
-    model.note_overdue()
+    model.note_urgent()
   }
+}
+
+fn interrupt(edit timers: Timers<Int>, edit model: Model) {
+  var firings = List<Firing<Int>>()
+  timers.handle_interrupt(firing => firings.push(firing))
+  expect firings == model.fire()
 }
 
 fn idle(edit timers: Timers<Int>, edit model: Model, ticks: Int) {
   model.masked = 0
   for waited in 0..=ticks {
     if waited > 0 { Simulation.stay_busy(1) }
-    model.note_overdue()
+    model.note_urgent()
     while Simulation.wait_for_interrupt(0) {
-      var firings = List<Firing<Int>>()
-      timers.handle_interrupt(firing => firings.push(firing))
-      expect firings == model.fire()
-
       // One that was already pending may have been for a timer that's since been canceled.
-      if model.limits == wide and waited > 0 { expect not firings.is_empty() }
+      if model.limits == wide and waited > 0 { expect model.urgent_since is not none }
+      interrupt(edit timers, edit model)
     }
 
-    if model.overdue_since is some(since) { expect tick() - since < model.limits.min_delay }
+    if model.urgent_since is some(since) { expect tick() - since < model.limits.min_delay }
   }
 }
 
@@ -219,20 +246,21 @@ fn skip_decades(edit timers: Timers<Int>, edit model: Model, edit rng: Rng) {
   model.set_date(date)
 }
 
-fn run_history(limits: Limits, is_long_after_boot: Bool, edit rng: Rng) {
-  var timers = Timers<Int>.new(limits, capacity), model = Model { limits }
+fn run_history(limits: Limits, is_long_after_boot: Bool, option_chance: F64, edit rng: Rng) {
+  var timers = Timers<Int>.new(limits, capacity), model = Model { limits, option_chance }
   if is_long_after_boot { skip_decades(edit timers, edit model, edit rng) }
   for _ in 0..200 {
-    match rng.below(12) {
+    match rng.below(13) {
       0..=3 => start(edit timers, edit model, edit rng)
       4 | 5 => cancel(edit timers, edit model, edit rng)
       6 => set_date(edit timers, edit model, edit rng)
       7 => sleep(edit timers, edit model, edit rng)
       8 => stay_busy(edit model, rng.below(30))
+      9 => interrupt(edit timers, edit model)
       else => idle(edit timers, edit model, rng.below(if rng.chance(0.2) { 150 } else { 6 }))
     }
 
-    model.note_overdue()
+    model.note_urgent()
   }
 
   // Reading a clock reads the counter, and doing that at each step could hide a missed wrap.
@@ -241,10 +269,11 @@ fn run_history(limits: Limits, is_long_after_boot: Bool, edit rng: Rng) {
 
 test "the core agrees with a plain model" (seed: u32) {
   is_long_after_boot = each(false, true)
+  option_chance = each(0.0, 0.7)
   var rng = random.new(seed)
   for limits in boards {
     with Hardware, Simulation = Board.new(limits, counter: u64.max_value() - u64(rng.below(500))) {
-      run_history(limits, is_long_after_boot, edit rng)
+      run_history(limits, is_long_after_boot, option_chance, edit rng)
     }
   }
 }
@@ -262,6 +291,6 @@ test "the core agrees with the model on random boards" (seed: u32) {
   var rng = random.new(seed)
   limits = some_board(edit rng)
   with Hardware, Simulation = Board.new(limits, counter: rng.next()) {
-    run_history(limits, each(false, true), edit rng)
+    run_history(limits, each(false, true), each(0.0, 0.7), edit rng)
   }
 }

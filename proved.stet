@@ -13,13 +13,15 @@ pub fn make_every_call(
   clock: ClockId,
   time: Nanos,
   period: Period?,
+  slack: Nanos,
+  wakes: Bool,
 ) {
   claim never allocates
 
   with Hardware = edit board {
     timers.set_date(timers.now(clock))
-    _ = timers.time_left(timers.start_at(clock, time, 0, period))
-    _ = timers.cancel(timers.start_after(clock, time, 0, period))
+    _ = timers.time_left(timers.start_at(clock, time, 0, period, slack, wakes))
+    _ = timers.cancel(timers.start_after(clock, time, 0, period, slack, wakes))
     timers.handle_interrupt(_ => {})
     timers.sleep(_ => time)
   }

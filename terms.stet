@@ -10,14 +10,15 @@ pub spec data Schedule<Tag: Plain> {
   period: Period?,
   tag: Tag,
   slack: Nanos = 0,
+  wakes: Bool = true,
 }
 
 // It's none once the timer has ended.
 pub spec fn Timers.schedule_of(self, id: TimerId) -> Schedule<Tag>? {
   :pending(Timer { serial, clock, first, period, tag }) = try @slots.get(id.slot) else return none
   if serial != id.serial { return none }
-  Entry { deadline, slack, .. } = try @queues[Int(clock)].entry_of(id.slot)
-  Schedule { clock, first, deadline, period, tag, slack }
+  Entry { deadline, slack, wakes, .. } = try @queues[Int(clock)].entry_of(id.slot)
+  Schedule { clock, first, deadline, period, tag, slack, wakes }
 }
 
 pub spec fn Timers.has_same_timers(self, before: Timers<Tag>) -> Bool {
@@ -67,6 +68,7 @@ pub spec fn Timers.has_moved_past(self, before: Timers<Tag>, firing: Firing<Tag>
     and schedule.first == was.first
     and schedule.period == period
     and schedule.slack == was.slack
+    and schedule.wakes == was.wakes
     and identical(schedule.tag, was.tag)
 }
 
@@ -76,6 +78,13 @@ internal spec fn Timers.is_due(self, id: TimerId, times: Clocks) -> Bool {
 
 // When the timer's slack runs out, or the latest time that a clock can show if that's sooner.
 pub spec fn Schedule.urgent_at(self) -> Int { min(@deadline + @slack, Int.max_value()) }
+
+// `wakes` is what the timer was told, which a steady timer ignores.
+pub spec fn Schedule.wakes_machine(self) -> Bool { @wakes and @clock != :steady }
+
+spec fn Schedule.counts(self, on: [ClockId], mode: Mode) -> Bool {
+  on.has(@clock) and (mode is :awake or @wakes)
+}
 
 spec fn Timers.is_urgent(self, id: TimerId, times: Clocks) -> Bool {
   @schedule_of(id) is some(schedule) and schedule.urgent_at() <= times.now(schedule.clock)
@@ -128,6 +137,7 @@ pub spec fn Schedule.continues(self, was: Schedule<Tag>) -> Bool {
     and @first == was.first
     and @period == was.period
     and @slack == was.slack
+    and @wakes == was.wakes
     and identical(@tag, was.tag)
     and if was.period is some(period) {
       @deadline >= was.deadline and (@deadline - was.deadline) % period == 0

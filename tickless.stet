@@ -10,7 +10,7 @@ part terms
 
 import ./core/alarm { Alarm }
 import ./core/clocks { Clocks }
-import ./core/queue { Entry, Queue, Slot }
+import ./core/queue { Entry, Mode, Queue, Slot }
 import ./core/schedule { CatchUp, catch_up, go_back }
 import ./hardware { Hardware, Limits }
 
@@ -215,7 +215,8 @@ pub fn Timers.set_date(edit self, date: Nanos) fails Refusal uses Hardware {
 // it's canceled.
 //
 // It may wait for `slack` after each deadline, to share another timer's interrupt. Then it's
-// urgent, and gets one of its own as soon as the alarm allows.
+// urgent, and gets one of its own as soon as the alarm allows. An urgent timer wakes a sleeping
+// machine, unless `wakes` is false or it's on the steady clock.
 pub fn Timers.start_at(
   edit self,
   clock: ClockId,
@@ -223,13 +224,14 @@ pub fn Timers.start_at(
   tag: Tag,
   period: Period? = none,
   slack: Nanos = 0,
+  wakes: Bool = true,
 ) -> TimerId fails Refusal uses Hardware {
   claim if (old self).room() == 0 { fails :full } else { succeeds }
   claim if fails { identical(self, old self) }
   claim if succeeds {
     identical(
       @schedule_of(result),
-      some(Schedule { clock, first: deadline, deadline, period, tag, slack }),
+      some(Schedule { clock, first: deadline, deadline, period, tag, slack, wakes }),
     )
       and (old self).schedule_of(result) is none
       and @has_same_timers_except(old self, result)
@@ -244,7 +246,7 @@ pub fn Timers.start_at(
   @next_serial += 1
   @slots[slot] = :pending(Timer { serial, clock, first: deadline, period, tag })
 
-  is_soonest = @queues[Int(clock)].insert(Entry { deadline, serial, slot, slack })
+  is_soonest = @queues[Int(clock)].insert(Entry { deadline, serial, slot, slack, wakes })
 
   // Otherwise the alarm is already aimed at a timer on this clock that's urgent no later.
   if is_soonest { @aim_alarm() }
@@ -261,6 +263,7 @@ pub fn Timers.start_after(
   tag: Tag,
   period: Period? = none,
   slack: Nanos = 0,
+  wakes: Bool = true,
 ) -> TimerId fails Refusal uses Hardware {
   // It counts sleep unless it's on the steady clock, and it's never on the clock that can be set.
   claim if succeeds {
@@ -269,6 +272,7 @@ pub fn Timers.start_after(
       and schedule.first == schedule.deadline
       and schedule.period == period
       and schedule.slack == slack
+      and schedule.wakes == wakes
       and identical(schedule.tag, tag)
       and (old @clocks).now(schedule.clock)
         <= schedule.deadline - delay
@@ -291,7 +295,7 @@ pub fn Timers.start_after(
 
   runs_on = if clock is :wall { ClockId.boot } else { clock }
   deadline = @now(runs_on).checked_add(delay) else fail Refusal.out_of_range
-  @start_at(runs_on, deadline, tag, period, slack)
+  @start_at(runs_on, deadline, tag, period, slack, wakes)
 }
 
 // Returns false if the timer had already ended. Either way, it won't fire after this. It takes
@@ -397,20 +401,20 @@ pub fn Timers.handle_interrupt(edit self, fire: fn(Firing<Tag>)) uses Hardware {
 }
 
 // Puts the machine to sleep. `power_down` is given the time until a timer that wakes it is urgent,
-// or none if no timer needs it to wake. It returns how long it really took, once the
-// machine is awake again. Meanwhile the counter may stop, start over or wrap any number of times.
+// or none if no timer needs it to wake. It returns how long it really took, once the machine is
+// awake again. Meanwhile the counter may stop, start over or wrap any number of times.
 //
 // If that time would take a clock into the year 2250, this fails, and runs on without counting it.
 //
-// While a timer is urgent, this returns without calling `power_down`. Sleeping loses the alarm, so
-// an idle loop could otherwise put that timer's interrupt off forever.
+// While any timer is urgent, this returns without calling `power_down`. Sleeping loses the alarm,
+// so an idle loop could otherwise put that timer's interrupt off forever.
 pub fn Timers.sleep(edit self, power_down: fn(Nanos?) -> Nanos) fails Refusal uses Hardware {
   claim @has_same_timers(old self)
 
-  // The machine isn't allowed to sleep past a timer whose clock counts sleep.
+  // The machine isn't allowed to sleep past the slack of a timer that wakes it.
   claim before suspend(longest, _) {
     every id: TimerId {
-      if (old self).schedule_of(id) is some(schedule) and schedule.clock != :steady {
+      if (old self).schedule_of(id) is some(schedule) and schedule.wakes_machine() {
         longest is some(limit) and limit <= schedule.wait(old @clocks)
       }
     }
@@ -437,11 +441,11 @@ pub fn Timers.sleep(edit self, power_down: fn(Nanos?) -> Nanos) fails Refusal us
   claim after suspend(_, _) returned _ { @alarm.rings_at is none or Hardware.set_alarm called }
 
   @update_clocks()
-  if @shortest_wait(ClockId.all) == 0 { return }
+  if @shortest_wait(ClockId.all, :awake) == 0 { return }
 
   // The steady clock stands still in sleep, so its timers don't limit it.
   @alarm.stop()
-  slept = suspend(@shortest_wait([:wall, :boot]), power_down)
+  slept = suspend(@shortest_wait([:wall, :boot], :asleep), power_down)
 
   @clocks.restart_from(Hardware.read_counter())
   is_counted = @clocks.add_sleep(slept)
@@ -578,17 +582,18 @@ fn Timers.take_due(edit self, times: Clocks) -> Firing<Tag>? {
   Firing { timer: TimerId { slot, serial }, tag: timer.tag, clock, deadline, now, missed }
 }
 
-// How long it is until a timer on one of these clocks is urgent, or none if they have no timers.
-fn Timers.shortest_wait(self, on: [ClockId]) -> Nanos? {
+// How long it is until a timer on one of these clocks is urgent, or none if they have no timers
+// that count in this mode.
+fn Timers.shortest_wait(self, on: [ClockId], mode: Mode) -> Nanos? {
   claim every id: TimerId {
-    if @schedule_of(id) is some(schedule) and on.has(schedule.clock) {
+    if @schedule_of(id) is some(schedule) and schedule.counts(on, mode) {
       result is some(wait) and wait <= schedule.wait(@clocks)
     }
   }
 
   var shortest: Nanos? = none
   for clock in on {
-    urgent_at = @queues[Int(clock)].first_urgent(:awake) else continue
+    urgent_at = @queues[Int(clock)].first_urgent(mode) else continue
     wait = max(urgent_at - @clocks.now(clock), 0)
     shortest = min(wait, shortest else wait)
   }
@@ -606,6 +611,11 @@ fn Timers.aim_alarm(edit self) {
   claim Hardware.set_alarm called or @alarm.rings_at is none or old @alarm.rings_at is not none
 
   @update_clocks()
-  urgent = if @shortest_wait(ClockId.all) is some(wait) { @clocks.tick_after(wait) } else { none }
+  urgent = if @shortest_wait(ClockId.all, :awake) is some(wait) {
+    @clocks.tick_after(wait)
+  } else {
+    none
+  }
+
   @alarm.aim(@clocks.ticks, urgent)
 }

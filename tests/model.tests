@@ -27,11 +27,19 @@ const boards = [
 ]
 
 // A timer's tag is its position in `ids`.
-data ModelTimer { tag: Int, clock: ClockId, first: Int, deadline: Int, period: Int?, slack: Int }
+data ModelTimer {
+  tag: Int,
+  clock: ClockId,
+  first: Int,
+  deadline: Int,
+  period: Int?,
+  slack: Int,
+  wakes: Bool,
+}
 
 type Model {
   limits: Limits,
-  // The chance that a new timer is given each option.
+  // The chance that a new timer has a slack. Half as many are told not to wake the machine.
   option_chance: F64,
   ids: List<TimerId> = [],
   pending: List<ModelTimer> = [],
@@ -132,17 +140,18 @@ fn start(edit timers: Timers<Int>, edit model: Model, edit rng: Rng) {
   }
 
   slack = model.some_slack(edit rng)
+  wakes = not rng.chance(model.option_chance / 2)
   if model.pending.size == capacity {
-    expect timers.start_after(clock, delay, tag, period, slack) fails :full
+    expect timers.start_after(clock, delay, tag, period, slack, wakes) fails :full
   } else if rng.chance(0.5) {
     deadline = max(model.now(clock) + delay - model.nanos(10), 0)
-    model.ids.push(timers.start_at(clock, deadline, tag, period, slack))
-    model.pending.push(ModelTimer { tag, clock, first: deadline, deadline, period, slack })
+    model.ids.push(timers.start_at(clock, deadline, tag, period, slack, wakes))
+    model.pending.push(ModelTimer { tag, clock, first: deadline, deadline, period, slack, wakes })
   } else {
     // A relative sleep counts the same time as its clock, but doesn't see the date change.
     counted_by = if clock == :steady { ClockId.steady } else { :boot }
     deadline = model.now(counted_by) + delay
-    model.ids.push(timers.start_after(clock, delay, tag, period, slack))
+    model.ids.push(timers.start_after(clock, delay, tag, period, slack, wakes))
     model.pending.push(ModelTimer {
       tag,
       clock: counted_by,
@@ -150,6 +159,7 @@ fn start(edit timers: Timers<Int>, edit model: Model, edit rng: Rng) {
       deadline,
       period,
       slack,
+      wakes,
     })
   }
 }
@@ -190,7 +200,7 @@ fn sleep(edit timers: Timers<Int>, edit model: Model, edit rng: Rng) {
     return
   }
 
-  wakers = model.pending.filter(timer => timer.clock != :steady)
+  wakers = model.pending.filter(timer => timer.wakes and timer.clock != :steady)
   slept = model.some_time(edit rng, 100)
   var asked: Nanos? = none
   timers.sleep(longest => {

@@ -117,6 +117,42 @@ test "the machine sleeps while timers are due, until one that wakes it is urgent
   expect run_until(edit timers, 100) == [(12, [('A', 10, 0), ('C', 40, 0), ('B', 5, 0)])]
 }
 
+test "a timer that doesn't wake the machine counts the sleep, and fires on waking" {
+  var timers = Timers<Char>.new(limits, 2)
+  p = timers.start_at(:boot, 2 * second, 'P', period: 2 * second, wakes: false)
+  expect run_until(edit timers, 5) == [(2, [('P', 2, 0)]), (4, [('P', 4, 0)])]
+  expect sleep_for(edit timers, 20) is none
+  expect_no_sleep(edit timers)
+  expect run_until(edit timers, 5) == [(5, [('P', 6, 9)])]
+  expect timers.time_left(p) == 1 * second
+
+  _ = timers.start_at(:wall, 100 * second, 'A')
+  expect sleep_for(edit timers, 0) == 75 * second
+}
+
+test "only a wall or boot timer that's left to wake the machine limits a sleep" {
+  (clock, wakes, is_relative) = (each(ClockId.all), each(true, false), each(true, false))
+  var timers = Timers<Char>.new(limits, 1)
+  _ = if is_relative {
+    timers.start_after(clock, 10 * second, 'A', slack: 5 * second, wakes: wakes)
+  } else {
+    timers.start_at(clock, 10 * second, 'A', slack: 5 * second, wakes: wakes)
+  }
+
+  expected: Nanos? = if wakes and clock != :steady { 15 * second } else { none }
+  expect sleep_for(edit timers, 0) == expected
+  expect run_until(edit timers, 100) == [(15, [('A', 10, 0)])]
+}
+
+test "an appointment that goes back still doesn't wake the machine" {
+  var timers = Timers<Char>.new(limits, 1)
+  a = timers.start_at(:wall, 1000 * second, 'A', period: 100 * second, wakes: false)
+  timers.set_date(1550 * second)
+  expect run_until(edit timers, 0) == [(0, [('A', 1000, 5)])]
+  timers.set_date(1150 * second)
+  expect timers.time_left(a) == 50 * second and sleep_for(edit timers, 0) is none
+}
+
 test "a new date uses up slack, and an appointment that goes back keeps its slack" {
   var timers = Timers<Char>.new(limits, 1)
   a = timers.start_at(:wall, 1000 * second, 'A', period: 100 * second, slack: 30 * second)

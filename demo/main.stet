@@ -25,21 +25,22 @@ fn main() {
     _ = timers.start_after(:steady, 8 * second, :backlight)
     _ = timers.start_at(:wall, seven_am, :wake_up)
     _ = timers.start_after(:wall, 30 * second, :tea)
-    pulse = timers.start_after(:boot, 2 * second, :pulse, period: 2 * second)
+
+    // The pulse isn't worth the battery that it would take to wake the watch every two seconds.
+    pulse = timers.start_after(:boot, 2 * second, :pulse, period: 2 * second, wakes: false)
     stay_awake(edit timers, seconds: 5)
 
     timers.set_date(timers.now(:wall) + 54 * second)
     say(edit timers, "the date is set 54 s ahead")
     stay_awake(edit timers, seconds: 2)
 
-    // The pulse would wake the watch within two seconds, but its battery is too low for that.
     say(edit timers, "going to sleep for 20 s")
-    timers.sleep(_ => power_down(20 * second))
+    timers.sleep(longest => power_down(20 * second, longest))
     stay_awake(edit timers, seconds: 2)
 
     _ = timers.cancel(pulse)
     say(edit timers, "pulse is canceled, and the watch sleeps until it's needed")
-    timers.sleep(longest => power_down(longest else (3600 * second)))
+    timers.sleep(longest => power_down(3600 * second, longest))
     stay_awake(edit timers, seconds: 1)
   }
 }
@@ -57,10 +58,11 @@ fn stay_awake(edit timers: Timers<Task>, seconds: u64) {
   }
 }
 
-// A real board would set a battery-backed clock to wake it, and ask that how long it slept.
-fn power_down(time: Nanos) -> Nanos {
+// Sleeps for as long as the watch wants to, or until the core's limit if that's sooner. A real
+// board would set a battery-backed clock to wake it, and ask that how long it slept.
+fn power_down(wanted: Nanos, longest: Nanos?) -> Nanos {
   Simulation.cut_power(counter: 0)
-  time
+  min(wanted, longest else wanted)
 }
 
 fn say(edit timers: Timers<Task>, event: Str) {

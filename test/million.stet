@@ -18,6 +18,7 @@ const second = 1_000_000_000
 fn main() {
   cancel_a_third()
   put_the_date_right()
+  share_wake_ups()
 }
 
 fn cancel_a_third() {
@@ -71,5 +72,42 @@ fn put_the_date_right() {
     })
 
     if fired != count { panic("an appointment didn't come back") }
+  }
+}
+
+// Each timer has up to 10 s of slack, and half don't wake the machine, which sleeps when it may.
+fn share_wake_ups() {
+  wide = Limits { ..limits, counter_bits: 64, min_delay: 0, max_delay: 1 << 40 }
+  with Hardware, Simulation = Board.new(wide) {
+    var timers = Timers<Int>.new(wide, count), rng = random.new(1)
+    deadlines = List.filled_by(count, _ => rng.below(60 * second))
+    urgencies = deadlines.map(deadline => deadline + rng.below(10 * second))
+    for tag, deadline in deadlines {
+      clock = if rng.chance(0.5) { ClockId.wall } else { :boot }
+      slack = urgencies[tag] - deadline
+      _ = timers.start_at(clock, deadline, tag, slack: slack, wakes: tag % 2 == 0)
+    }
+
+    var wakers = List.filled_by(count / 2, half => 2 * half), has_fired = List.filled(count, false)
+    wakers.sort_by_int(tag => urgencies[tag])
+
+    var now = 0, fired = 0
+    for waker in wakers {
+      if has_fired[waker] { continue }
+      timers.sleep(longest => {
+        if longest != urgencies[waker] - now { panic("a sleep had the wrong limit") }
+        urgencies[waker] - now
+      })
+
+      now = urgencies[waker]
+      if not Simulation.wait_for_interrupt(0) { panic("the alarm didn't ring on waking") }
+      timers.handle_interrupt(firing => {
+        if replace(edit has_fired[firing.tag], true) { panic("a timer fired twice") }
+        if deadlines[firing.tag] > now { panic("a timer fired early") }
+        fired += 1
+      })
+    }
+
+    if fired != deadlines.count(deadline => deadline <= now) { panic("a timer was left behind") }
   }
 }

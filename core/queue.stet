@@ -6,7 +6,7 @@
 //
 // The first timer to be due needn't be the first to be urgent. urgency.stet keeps track of that.
 
-part urgency, queue_proofs
+part urgency, queue_proofs, urgency_proofs
 
 import ./clocks { Nanos }
 
@@ -33,8 +33,13 @@ const children = 4
 
 spec fn parent(position: Int) -> Int { (position - 1) / 4 }
 
-// Each entry is where its slot says, and none comes before its parent.
 pub spec fn Queue.is_valid(self) -> Bool {
+  opaque
+  @is_ordered() and @is_summarized()
+}
+
+// Each entry is where its slot says, and none comes before its parent.
+spec fn Queue.is_ordered(self) -> Bool {
   opaque
   @size <= @entries.size
     and (every i in 0..@size { @positions.get(@entries[i].slot) == i })
@@ -110,7 +115,7 @@ pub fn Queue.insert(edit self, entry: Entry) -> Bool {
   require @size < @entries.size
   proved require @is_valid() and @entry_of(entry.slot) is none
   claim @is_valid() and @is_changed_from(old self, entry.slot, entry)
-  claim result == (@first_urgent(:awake) != (old self).first_urgent(:awake))
+  claim result == (entry.urgency(:awake) < (old self).urgency(:awake))
 
   is_soonest = if @first_urgent(:awake) is some(soonest) {
     entry.urgent_at() < soonest
@@ -130,12 +135,16 @@ pub fn Queue.remove(edit self, slot: Slot) -> Bool {
   proved require @is_valid() and @entry_of(slot) is not none
   claim @is_valid() and @is_changed_from(old self, slot, none)
   claim result
-    == ((old self).first()?.slot == slot
-      or @first_urgent(:awake) != (old self).first_urgent(:awake))
+    == ((old self).first()?.slot == slot or @urgency(:awake) != (old self).urgency(:awake))
 
   hole = Int(@positions[slot])
   if not @has_had_options {
     _ = @close_up(hole)
+    proof if hole > 0 {
+      prove (old self).first() is some(was) and @entry_of(was.slot) == was
+      prove @first()?.deadline == (old self).first()?.deadline
+    }
+
     return hole == 0
   }
 
@@ -188,6 +197,11 @@ fn parent_of(position: Size) -> Size {
 
 // Fills the hole with the last entry, and returns the lowest position whose entry was replaced.
 fn Queue.close_up(edit self, hole: Size) -> Size {
+  proved require @is_ordered() and hole < @size
+  claim @is_ordered() and @is_changed_from(old self, (old @entries)[hole].slot, none)
+  claim @size == old @size - 1 and result <= @size and @differs_only_above(old self, result)
+  claim if (old self).has_no_options() { @has_no_options() }
+
   @size -= 1
   if hole == @size { return hole }
 
@@ -204,12 +218,16 @@ fn Queue.close_up(edit self, hole: Size) -> Size {
 fn Queue.sift_up(edit self, start: Size, entry: Entry) {
   proved require @is_valid_around(start) and @fits_above_children(start, entry)
   proved require @entry_outside(start, entry.slot) is none
-  claim @is_valid() and @is_filled_from(old self, start, entry)
+  claim @is_ordered() and @is_filled_from(old self, start, entry)
+  claim @differs_only_above(old self, start)
+  claim if (old self).has_no_options() and not entry.has_options() { @has_no_options() }
   claim every i in start + 1..@size { @entries[i] == (old @entries)[i] }
 
   var hole = start
   while hole > 0 and entry.precedes(@entries[parent_of(hole)]) {
     invariant @is_valid_around(hole) and @fits_above_children(hole, entry)
+    invariant is_above(hole, start) and @differs_only_above(old self, start)
+    invariant if (old self).has_no_options() { @has_no_options() }
     invariant every slot: Slot {
       @entry_outside(hole, slot) == (old self).entry_outside(start, slot)
     }
@@ -225,11 +243,15 @@ fn Queue.sift_up(edit self, start: Size, entry: Entry) {
 fn Queue.sift_down(edit self, start: Size, entry: Entry) -> Size {
   proved require @is_valid_around(start) and @fits_below_parent(start, entry)
   proved require @entry_outside(start, entry.slot) is none
-  claim @is_valid() and @is_filled_from(old self, start, entry)
+  claim @is_ordered() and @is_filled_from(old self, start, entry)
+  claim result < @size and @differs_only_above(old self, result)
+  claim if (old self).has_no_options() and not entry.has_options() { @has_no_options() }
 
   var hole = start
   while hole * children + 1 < @size {
     invariant @is_valid_around(hole) and @fits_below_parent(hole, entry)
+    invariant @differs_only_above(old self, hole)
+    invariant if (old self).has_no_options() { @has_no_options() }
     invariant every slot: Slot {
       @entry_outside(hole, slot) == (old self).entry_outside(start, slot)
     }

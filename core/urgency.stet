@@ -18,8 +18,47 @@ fn Summary.get(self, mode: Mode) -> Nanos? {
   if mode is :awake { @awake } else { @asleep }
 }
 
+// The claims use this for "none", since it's after any time that a clock can show.
+pub spec fn no_time() -> Int { Int.max_value() + 1 }
+
+// When the entry is urgent, if it counts in this mode.
+pub spec fn Entry.urgency(self, mode: Mode) -> Int {
+  if mode is :awake or @wakes { min(@deadline + @slack, Int.max_value()) } else { no_time() }
+}
+
+// The least urgency of the queue's entries, as `urgency_is_least` shows.
+pub spec fn Queue.urgency(self, mode: Mode) -> Int {
+  opaque
+  @urgency_at(0, mode)
+}
+
+pub proof fn urgency_is_least(queue: Queue, mode: Mode) {
+  require queue.is_valid()
+  claim every slot: Slot {
+    if queue.entry_of(slot) is some(entry) { queue.urgency(mode) <= entry.urgency(mode) }
+  }
+
+  claim queue.urgency(mode) == no_time() or any slot: Slot {
+    queue.entry_of(slot) is some(entry) and entry.urgency(mode) == queue.urgency(mode)
+  }
+
+  prove every position in 0..queue.size {
+    queue.urgency(mode) <= queue.entries[position].urgency(mode)
+  } by {
+    root_is_within(queue, mode, position, queue.entries[position].urgency(mode))
+  }
+
+  if queue.size > 0 {
+    entry = queue.entries[queue.source_of(0, mode)]
+    prove queue.entry_of(entry.slot) == entry and entry.urgency(mode) == queue.urgency(mode)
+  }
+}
+
 // The first time at which an entry that counts in this mode is urgent, or none if none counts.
 pub fn Queue.first_urgent(self, mode: Mode) -> Nanos? {
+  proved require @is_valid()
+  claim (result else no_time()) == @urgency(mode)
+
   if @size == 0 { return none }
   if @has_had_options { @summary_at(0).get(mode) } else { @entries[0].deadline }
 }
@@ -49,10 +88,26 @@ fn Queue.summary_at(self, position: Size) -> Summary {
 
 // Makes the summaries again, from this position up to the root.
 fn Queue.summarize_from(edit self, start: Size) {
+  proved require start < @size <= @entries.size == @summaries.size
+  claim identical(self, Queue { ..old self, summaries: @summaries })
+  claim @summaries.size == old @summaries.size
+  claim every i in 0..@size {
+    if @has_had_options and (is_above(i, start) or (old self).is_summarized_at(i)) {
+      @is_summarized_at(i)
+    }
+  }
+
   if not @has_had_options { return }
 
   var position = start
   loop {
+    invariant position <= start and is_above(position, start)
+    invariant every i in 0..@size {
+      if is_above(i, start) or (old self).is_summarized_at(i) {
+        is_above(i, position) or @is_summarized_at(i)
+      }
+    }
+
     if @entries[position].has_options() { @summaries[position] = @summarize(position) }
     if position == 0 { return }
     position = parent_of(position)
@@ -60,9 +115,18 @@ fn Queue.summarize_from(edit self, start: Size) {
 }
 
 fn Queue.summarize(self, position: Size) -> Summary {
+  proved require position < @size <= @entries.size == @summaries.size
+  claim every mode: Mode {
+    result.urgency(mode) == @urgency_of_family(position, 4, mode)
+  }
+
   var summary = @entries[position].summary()
   first_child = position * children + 1
   for child in first_child..min(first_child + children, @size) {
+    invariant every mode: Mode {
+      summary.urgency(mode) == @urgency_of_family(position, child - first_child, mode)
+    }
+
     summary = summary.join(@summary_at(child))
   }
 

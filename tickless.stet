@@ -6,11 +6,11 @@
 
 pub module
 
-part terms
+part terms, urgency_lemmas
 
 import ./core/alarm { Alarm }
 import ./core/clocks { Clocks }
-import ./core/queue { Entry, Mode, Queue, Slot }
+import ./core/queue { Entry, Mode, Queue, Slot, no_time, urgency_is_least }
 import ./core/schedule { CatchUp, catch_up, go_back }
 import ./hardware { Hardware, Limits }
 
@@ -249,6 +249,11 @@ pub fn Timers.start_at(
   is_soonest = @queues[Int(clock)].insert(Entry { deadline, serial, slot, slack, wakes })
 
   // Otherwise the alarm is already aimed at a timer on this clock that's urgent no later.
+  proof if not is_soonest and (old self).is_armed() {
+    armed_for_queue(old self, clock)
+    prove rings_within(@alarm, @clocks, min(deadline + slack, Int.max_value()) - @clocks.now(clock))
+  }
+
   if is_soonest { @aim_alarm() }
   TimerId { slot, serial }
 }
@@ -591,8 +596,31 @@ fn Timers.shortest_wait(self, on: [ClockId], mode: Mode) -> Nanos? {
     }
   }
 
+  claim if result is some(wait) {
+    any id: TimerId {
+      @schedule_of(id) is some(schedule)
+        and schedule.counts(on, mode)
+        and wait == schedule.wait(@clocks)
+    }
+  }
+
   var shortest: Nanos? = none
-  for clock in on {
+  for done, clock in on {
+    invariant every id: TimerId {
+      if @schedule_of(id) is some(schedule) and schedule.counts(on[..done], mode) {
+        shortest is some(least) and least <= schedule.wait(@clocks)
+      }
+    }
+
+    invariant if shortest is some(least) {
+      any id: TimerId {
+        @schedule_of(id) is some(schedule)
+          and schedule.counts(on, mode)
+          and least == schedule.wait(@clocks)
+      }
+    }
+
+    proof queue_has_first_urgent(self, clock, mode)
     urgent_at = @queues[Int(clock)].first_urgent(mode) else continue
     wait = max(urgent_at - @clocks.now(clock), 0)
     shortest = min(wait, shortest else wait)

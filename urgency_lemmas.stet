@@ -1,0 +1,44 @@
+// What a queue's urgency says about the timers on its clock. None of this is compiled.
+
+part of tickless
+
+// It's the time at which the first of them is urgent.
+proof fn queue_has_first_urgent<Tag: Plain>(timers: Timers<Tag>, clock: ClockId, mode: Mode) {
+  spec urgency = timers.queues[Int(clock)].urgency(mode)
+  claim every id: TimerId {
+    if timers.schedule_of(id) is some(schedule) and schedule.is_among(clock, mode) {
+      urgency <= schedule.urgent_at()
+    }
+  }
+
+  claim urgency == no_time() or any id: TimerId {
+    timers.schedule_of(id) is some(schedule)
+      and schedule.is_among(clock, mode)
+      and urgency == schedule.urgent_at()
+  }
+
+  urgency_is_least(timers.queues[Int(clock)], mode)
+  prove every slot: Slot {
+    if timers.queues[Int(clock)].entry_of(slot) is some(entry) {
+      timers.schedule_of(TimerId { slot, serial: entry.serial }) is some(schedule)
+        and schedule.clock == clock
+        and schedule.deadline == entry.deadline
+        and schedule.slack == entry.slack
+        and schedule.wakes == entry.wakes
+    }
+  }
+}
+
+spec fn Schedule.is_among(self, clock: ClockId, mode: Mode) -> Bool {
+  @clock == clock and (mode is :awake or @wakes)
+}
+
+proof fn armed_for_queue<Tag: Plain>(timers: Timers<Tag>, clock: ClockId) {
+  spec urgency = timers.queues[Int(clock)].urgency(:awake)
+
+  require timers.is_armed(), urgency < no_time()
+
+  claim rings_within(timers.alarm, timers.clocks, urgency - timers.clocks.now(clock))
+
+  queue_has_first_urgent(timers, clock, :awake)
+}

@@ -170,6 +170,32 @@ pub spec fn Timers.is_armed(self) -> Bool {
     }
 }
 
+// Whether the alarm is off, has rung already, or isn't early.
+pub spec fn Timers.wastes_no_slack(self) -> Bool {
+  ring = @alarm.rings_at else return true
+  ring <= @clocks.ticks or @is_worth_ringing_at(ring)
+}
+
+// Whether some timer is urgent by this tick, or else the hardware couldn't wait until one is.
+spec fn Timers.is_worth_ringing_at(self, tick: Int) -> Bool {
+  @has_urgent_by(tick) or tick == @alarm.reach() or not @has_urgent_by(@alarm.reach())
+}
+
+// Whether some timer is urgent by this tick, if the machine stays awake and the date isn't set.
+// `urgent_by_is_exact` says that in terms of the timers.
+spec fn Timers.has_urgent_by(self, tick: Int) -> Bool {
+  opaque
+  wait = @clocks.length_of(tick) - @clocks.now(:steady)
+  @has_urgent_within(:steady, wait)
+    or @has_urgent_within(:wall, wait)
+    or @has_urgent_within(:boot, wait)
+}
+
+spec fn Timers.has_urgent_within(self, clock: ClockId, wait: Int) -> Bool {
+  urgency = @queues[Int(clock)].urgency(:awake)
+  urgency < no_time() and urgency <= @clocks.now(clock) + wait
+}
+
 // Whether the alarm rings by the first tick that covers this wait, or else within its minimum
 // delay. A wait that's longer than the ticks can count needs no alarm.
 spec fn rings_within(alarm: Alarm, times: Clocks, wait: Int) -> Bool {

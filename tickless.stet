@@ -9,14 +9,15 @@ pub module
 part terms, urgency_lemmas
 
 import ./core/alarm { Alarm }
-import ./core/clocks { Clocks }
+import ./core/clocks { Clocks, more_ticks_last_longer }
 import ./core/queue { Entry, Mode, Queue, Slot, no_time, urgency_is_least }
 import ./core/schedule { CatchUp, catch_up, go_back }
-import ./hardware { Hardware, Limits }
+import ./hardware { Hardware, Limits, Ticks }
 
 // Only the Alarm touches the hardware's alarm, so what it notes is what the hardware was told.
 claim never uses Hardware.set_alarm except [Alarm.aim]
 claim never uses Hardware.stop_alarm except [Alarm.stop]
+claim never uses Alarm.aim except [Timers.aim_alarm]
 
 // Ticks only come from the counter, and only a sleep skips any.
 claim never uses Clocks.update except [Timers.update_clocks]
@@ -121,6 +122,11 @@ pub unique type Timers<Tag: Plain> {
     if (old self).is_armed() { @is_armed() }
   }
 
+  // No interrupt comes sooner than it's needed.
+  claim every pub method {
+    if (old self).wastes_no_slack() { @wastes_no_slack() }
+  }
+
   // The claims about the alarm go by these limits, so they have to stay the ones given to `new`.
   claim every method { @alarm.limits == old @alarm.limits }
 
@@ -146,7 +152,7 @@ type Timer<Tag: Plain> { serial: Int, clock: ClockId, first: Nanos, period: Peri
 // timers.
 pub fn Timers.new(limits: Limits, capacity: Capacity) -> Timers<Tag> uses Hardware {
   claim result.room() == capacity and every id: TimerId { result.schedule_of(id) is none }
-  claim result.is_armed() and result.alarm.limits == limits
+  claim result.is_armed() and result.wastes_no_slack() and result.alarm.limits == limits
   claim result.has_no_silent_appointment()
 
   // Filling the tables may take longer than a turn of the counter, so the clocks start afterward.
@@ -425,7 +431,24 @@ pub fn Timers.sleep(edit self, power_down: fn(Nanos?) -> Nanos) fails Refusal us
     }
   }
 
-  // It only stays awake for a timer that's urgent.
+  // Nor is the sleep cut short. Its limit is the wait of such a timer, less the time this call
+  // took.
+  claim every suspend(longest, _) returned _ {
+    if longest is some(limit) {
+      any id: TimerId {
+        (old self).schedule_of(id) is some(schedule)
+          and schedule.wakes_machine()
+          and limit
+            >= schedule.wait(old @clocks) - (@clocks.now(:steady) - (old @clocks).now(:steady))
+      }
+    }
+  }
+
+  // It stays awake for any timer that's urgent, and for nothing else.
+  claim before suspend(_, _) {
+    every id: TimerId { not (old self).is_urgent(id, old @clocks) }
+  }
+
   claim suspend.calls.size <= 1
   claim suspend called
     or (succeeds
@@ -629,8 +652,44 @@ fn Timers.shortest_wait(self, on: [ClockId], mode: Mode) -> Nanos? {
   shortest
 }
 
+// The first tick, from now on, at which a timer is urgent. It's none if the ticks can't count to
+// one.
+fn Timers.first_urgent_tick(self) -> Ticks? {
+  claim every id: TimerId {
+    if @schedule_of(id) is some(schedule) {
+      end = @clocks.now(:steady) + schedule.urgent_at() - @clocks.now(schedule.clock)
+      if result is some(tick) {
+        tick == @clocks.ticks or @clocks.length_of(tick - 1) < end
+      } else {
+        @clocks.length_of(u64.max_value()) < end
+      }
+    }
+  }
+
+  claim every id: TimerId {
+    if @is_urgent(id, @clocks) { result == @clocks.ticks }
+  }
+
+  claim if result is some(tick) {
+    tick >= @clocks.ticks
+      and @has_urgent_by(tick)
+      and (tick == @clocks.ticks or not @has_urgent_by(tick - 1))
+  }
+
+  wait = try @shortest_wait(ClockId.all, :awake)
+  tick = try @clocks.tick_after(wait)
+  proof urgent_by_is_exact(self, tick)
+  proof urgent_by_is_exact(self, tick - 1)
+  tick
+}
+
 fn Timers.aim_alarm(edit self) {
   claim @is_armed()
+  claim @wastes_no_slack()
+  claim if Hardware.set_alarm called {
+    @alarm.set_at == @clocks.ticks and @alarm.rings_at is some(ring) and @is_worth_ringing_at(ring)
+  }
+
   claim identical(self, Timers { ..old self, clocks: @clocks, alarm: @alarm })
   claim every id: TimerId {
     if @is_urgent(id, @clocks) { @alarm.rings_no_later_than(old @alarm) }
@@ -639,11 +698,12 @@ fn Timers.aim_alarm(edit self) {
   claim Hardware.set_alarm called or @alarm.rings_at is none or old @alarm.rings_at is not none
 
   @update_clocks()
-  urgent = if @shortest_wait(ClockId.all, :awake) is some(wait) {
-    @clocks.tick_after(wait)
-  } else {
-    none
-  }
-
+  urgent = @first_urgent_tick()
+  spec aimed_from = self
   @alarm.aim(@clocks.ticks, urgent)
+
+  proof if @alarm.rings_at is some(ring) and urgent is some(tick) {
+    urgent_by_grows(aimed_from, self, tick, ring)
+    urgent_by_grows(self, aimed_from, @alarm.reach(), tick - 1)
+  }
 }

@@ -42,3 +42,23 @@ proof fn armed_for_queue<Tag: Plain>(timers: Timers<Tag>, clock: ClockId) {
 
   queue_has_first_urgent(timers, clock, :awake)
 }
+
+proof fn urgent_by_is_exact<Tag: Plain>(timers: Timers<Tag>, tick: Int) {
+  spec wait = timers.clocks.length_of(tick) - timers.clocks.now(:steady)
+  claim timers.has_urgent_by(tick) == any id: TimerId {
+    timers.schedule_of(id) is some(schedule)
+      and schedule.urgent_at() <= timers.clocks.now(schedule.clock) + wait
+  }
+
+  queue_has_first_urgent(timers, :steady, :awake)
+  queue_has_first_urgent(timers, :wall, :awake)
+  queue_has_first_urgent(timers, :boot, :awake)
+}
+
+// A timer that's urgent by one tick is urgent by each later one, wherever the alarm is aimed.
+proof fn urgent_by_grows<Tag: Plain>(one: Timers<Tag>, other: Timers<Tag>, tick: Int, later: Int) {
+  require identical(one.queues, other.queues), identical(one.clocks, other.clocks)
+  claim if 0 <= tick <= later and one.has_urgent_by(tick) { other.has_urgent_by(later) }
+
+  more_ticks_last_longer(one.clocks, tick, later)
+}

@@ -4,12 +4,22 @@ import ../hardware { Hardware, Limits, Ticks }
 
 // rings_at is the tick that the hardware was last set for, until its interrupt has been handled.
 // After a long delay, that can be beyond the last tick that a Ticks holds.
-pub type Alarm { pub readonly limits: Limits, pub readonly rings_at: i128? = none }
+// set_at is the tick on which it was set.
+pub type Alarm {
+  pub readonly limits: Limits,
+  pub readonly rings_at: i128? = none,
+  pub readonly set_at: ProofOnly<Ticks> = proof_only(0),
+}
   claim every method { @limits == old @limits }
 
 pub spec fn Alarm.rings_no_later_than(self, before: Alarm) -> Bool {
   earlier = before.rings_at else return true
   @rings_at is some(ring) and ring <= earlier
+}
+
+// The furthest tick that the hardware could have been set for, without risking a wrap.
+pub spec fn Alarm.reach(self) -> Int {
+  @set_at + min(@limits.max_delay, 1 << (@limits.counter_bits - 1))
 }
 
 pub fn Alarm.new(limits: Limits) -> Alarm { Alarm { limits } }
@@ -33,6 +43,21 @@ pub fn Alarm.aim(edit self, now: Ticks, due: Ticks?) {
   claim if @rings_at is some(ring) { ring <= now + (1 << (@limits.counter_bits - 1)) }
   claim if due is some(tick) and @rings_at is some(ring) {
     ring <= max(tick, now + @limits.min_delay)
+  }
+
+  // It's only set for before that tick if the hardware can't wait that long.
+  claim every Hardware.set_alarm(delay) returned _ {
+    @set_at == now
+      and if due is some(tick) {
+        now + delay >= tick or tick > @reach()
+      } else {
+        now + delay == @reach()
+      }
+  }
+
+  // One that would be early is only left alone if it has rung already.
+  claim if Hardware.set_alarm never called and @rings_at is some(ring) {
+    ring <= now or (due is some(tick) and ring >= tick)
   }
 
   // Once the tick has come, no number of calls can put the alarm off.
@@ -70,6 +95,7 @@ pub fn Alarm.forget(edit self) { @rings_at = none }
 fn Alarm.set(edit self, now: Ticks, delay: Ticks) {
   Hardware.set_alarm(delay)
   @rings_at = i128(now) + delay
+  @set_at = proof_only(now)
 }
 
 // A long wait takes several alarms in a row. This one is shortened if that's needed to leave each

@@ -116,6 +116,7 @@ pub fn Queue.insert(edit self, entry: Entry) -> Bool {
   proved require @is_valid() and @entry_of(entry.slot) is none
   claim @is_valid() and @is_changed_from(old self, entry.slot, entry)
   claim result == (entry.urgency(:awake) < (old self).urgency(:awake))
+  claim @urgency(:awake) == min(entry.urgency(:awake), (old self).urgency(:awake))
 
   is_soonest = if @first_urgent(:awake) is some(soonest) {
     entry.urgent_at() < soonest
@@ -127,6 +128,8 @@ pub fn Queue.insert(edit self, entry: Entry) -> Bool {
   @size += 1
   @sift_up(@size - 1, entry)
   @summarize_from(@size - 1)
+  proof urgency_is_least(old self, :awake)
+  proof urgency_is_least(self, :awake)
   is_soonest
 }
 

@@ -9,7 +9,7 @@ pub module
 part terms, urgency_lemmas
 
 import ./core/alarm { Alarm }
-import ./core/clocks { Clocks, more_ticks_last_longer }
+import ./core/clocks { Clocks }
 import ./core/queue { Entry, Mode, Queue, Slot, no_time, urgency_is_least }
 import ./core/schedule { CatchUp, catch_up, go_back }
 import ./hardware { Hardware, Limits, Ticks }
@@ -628,21 +628,7 @@ fn Timers.shortest_wait(self, on: [ClockId], mode: Mode) -> Nanos? {
   }
 
   var shortest: Nanos? = none
-  for done, clock in on {
-    invariant every id: TimerId {
-      if @schedule_of(id) is some(schedule) and schedule.counts(on[..done], mode) {
-        shortest is some(least) and least <= schedule.wait(@clocks)
-      }
-    }
-
-    invariant if shortest is some(least) {
-      any id: TimerId {
-        @schedule_of(id) is some(schedule)
-          and schedule.counts(on, mode)
-          and least == schedule.wait(@clocks)
-      }
-    }
-
+  for clock in on {
     proof queue_has_first_urgent(self, clock, mode)
     urgent_at = @queues[Int(clock)].first_urgent(mode) else continue
     wait = max(urgent_at - @clocks.now(clock), 0)
@@ -678,7 +664,6 @@ fn Timers.first_urgent_tick(self) -> Ticks? {
 
   wait = try @shortest_wait(ClockId.all, :awake)
   tick = try @clocks.tick_after(wait)
-  proof urgent_by_is_exact(self, tick)
   proof urgent_by_is_exact(self, tick - 1)
   tick
 }

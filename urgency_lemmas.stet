@@ -59,6 +59,4 @@ proof fn urgent_by_is_exact<Tag: Plain>(timers: Timers<Tag>, tick: Int) {
 proof fn urgent_by_grows<Tag: Plain>(one: Timers<Tag>, other: Timers<Tag>, tick: Int, later: Int) {
   require identical(one.queues, other.queues), identical(one.clocks, other.clocks)
   claim if 0 <= tick <= later and one.has_urgent_by(tick) { other.has_urgent_by(later) }
-
-  more_ticks_last_longer(one.clocks, tick, later)
 }

@@ -45,10 +45,6 @@ pub type Clocks {
 
 pub spec fn Clocks.length_of(self, ticks: Int) -> Int { ticks * 1_000_000_000 / @rate }
 
-pub proof fn more_ticks_last_longer(times: Clocks, fewer: Int, more: Int) {
-  claim if 0 <= fewer <= more { times.length_of(fewer) <= times.length_of(more) }
-}
-
 // Whether these are the clocks from `before`, with nothing done to them but counting ticks.
 pub spec fn Clocks.has_run_on_from(self, before: Clocks) -> Bool {
   @rate == before.rate

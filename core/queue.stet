@@ -229,11 +229,12 @@ fn Queue.sift_up(edit self, start: Size, entry: Entry) {
   var hole = start
   while hole > 0 and entry.precedes(@entries[parent_of(hole)]) {
     invariant @is_valid_around(hole) and @fits_above_children(hole, entry)
-    invariant is_above(hole, start) and @differs_only_above(old self, start)
-    invariant if (old self).has_no_options() { @has_no_options() }
     invariant every slot: Slot {
       @entry_outside(hole, slot) == (old self).entry_outside(start, slot)
     }
+
+    // It only touches the path above the start, so only those summaries have to be made again.
+    invariant is_above(hole, start) and @differs_only_above(old self, start)
 
     @put(hole, @entries[parent_of(hole)])
     hole = parent_of(hole)
@@ -253,11 +254,12 @@ fn Queue.sift_down(edit self, start: Size, entry: Entry) -> Size {
   var hole = start
   while hole * children + 1 < @size {
     invariant @is_valid_around(hole) and @fits_below_parent(hole, entry)
-    invariant @differs_only_above(old self, hole)
-    invariant if (old self).has_no_options() { @has_no_options() }
     invariant every slot: Slot {
       @entry_outside(hole, slot) == (old self).entry_outside(start, slot)
     }
+
+    // It only touches the path down to the hole.
+    invariant @differs_only_above(old self, hole)
 
     child = @earliest_from(hole * children + 1)
     if not @entries[child].precedes(entry) { break }

@@ -72,10 +72,7 @@ proof fn root_is_within(queue: Queue, mode: Mode, position: Int, time: Int) {
   decreases position
   claim queue.urgency_at(0, mode) <= time
 
-  if position > 0 {
-    prove queue.is_summarized_at(parent(position))
-    root_is_within(queue, mode, parent(position), time)
-  }
+  if position > 0 { root_is_within(queue, mode, parent(position), time) }
 }
 
 // The position of the entry that a summary's time comes from.

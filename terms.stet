@@ -17,8 +17,8 @@ pub spec data Schedule<Tag: Plain> {
 pub spec fn Timers.schedule_of(self, id: TimerId) -> Schedule<Tag>? {
   :pending(Timer { serial, clock, first, period, tag }) = try @slots.get(id.slot) else return none
   if serial != id.serial { return none }
-  Entry { deadline, slack, wakes, .. } = try @queues[Int(clock)].entry_of(id.slot)
-  Schedule { clock, first, deadline, period, tag, slack, wakes }
+  Entry { deadline, slack, is_quiet, .. } = try @queues[Int(clock)].entry_of(id.slot)
+  Schedule { clock, first, deadline, period, tag, slack, wakes: not is_quiet }
 }
 
 pub spec fn Timers.has_same_timers(self, before: Timers<Tag>) -> Bool {
@@ -193,7 +193,7 @@ spec fn Timers.has_urgent_by(self, tick: Int) -> Bool {
 
 spec fn Timers.has_urgent_within(self, clock: ClockId, wait: Int) -> Bool {
   urgency = @queues[Int(clock)].urgency(:awake)
-  urgency < no_time() and urgency <= @clocks.now(clock) + wait
+  urgency < no_time and urgency <= @clocks.now(clock) + wait
 }
 
 // Whether the alarm rings by the first tick that covers this wait, or else within its minimum

@@ -11,7 +11,7 @@ proof fn queue_has_first_urgent<Tag: Plain>(timers: Timers<Tag>, clock: ClockId,
     }
   }
 
-  claim urgency == no_time() or any id: TimerId {
+  claim urgency == no_time or any id: TimerId {
     timers.schedule_of(id) is some(schedule)
       and schedule.is_among(clock, mode)
       and urgency == schedule.urgent_at()
@@ -24,7 +24,7 @@ proof fn queue_has_first_urgent<Tag: Plain>(timers: Timers<Tag>, clock: ClockId,
         and schedule.clock == clock
         and schedule.deadline == entry.deadline
         and schedule.slack == entry.slack
-        and schedule.wakes == entry.wakes
+        and schedule.wakes != entry.is_quiet
     }
   }
 }
@@ -36,7 +36,7 @@ spec fn Schedule.is_among(self, clock: ClockId, mode: Mode) -> Bool {
 proof fn armed_for_queue<Tag: Plain>(timers: Timers<Tag>, clock: ClockId) {
   spec urgency = timers.queues[Int(clock)].urgency(:awake)
 
-  require timers.is_armed(), urgency < no_time()
+  require timers.is_armed(), urgency < no_time
 
   claim rings_within(timers.alarm, timers.clocks, urgency - timers.clocks.now(clock))
 

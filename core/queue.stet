@@ -13,7 +13,14 @@ import ./clocks { Nanos }
 // Says which timer an entry is for. It's below the queue's capacity.
 pub type Slot = u32
 
-pub data Entry { deadline: Nanos, serial: Int, slot: Slot, slack: Nanos = 0, wakes: Bool = true }
+// A quiet timer doesn't wake a sleeping machine.
+pub data Entry {
+  deadline: Nanos,
+  serial: Int,
+  slot: Slot,
+  slack: Nanos = 0,
+  is_quiet: Bool = false,
+}
 
 // Of two entries with the same deadline, the one with the lower serial number comes first.
 pub spec fn Entry.is_before(self, other: Entry) -> Bool {
@@ -69,10 +76,11 @@ pub spec fn Queue.is_changed_from(self, before: Queue, changed: Slot, entry: Ent
 pub fn Queue.new(capacity: Size) -> Queue {
   claim result.is_valid() and every slot: Slot { result.entry_of(slot) is none }
 
+  // Tables of zeros are the quickest to make.
   Queue {
     entries: List.filled(capacity, Entry { deadline: 0, serial: 0, slot: 0 }),
     positions: List.filled(capacity, u32(0)),
-    summaries: List.filled(capacity, Summary { awake: none, asleep: none }),
+    summaries: List.filled(capacity, Summary { awake: 0, asleep: 0 }),
   }
 }
 

@@ -100,7 +100,7 @@ test "a walk that brings entries forward meets each one once, and leaves them in
 
 fn first_urgent_of(entries: [Entry], mode: Mode) -> i128? {
   entries
-    .filter(entry => mode is :awake or entry.wakes)
+    .filter(entry => mode is :awake or not entry.is_quiet)
     .map(entry => min(i128(entry.deadline) + entry.slack, Int.max_value()))
     .min()
 }
@@ -115,7 +115,7 @@ test "a queue knows when its first entry is urgent, whatever is done to it" (see
     var entry = Entry { deadline: start + rng.below(900), serial, slot: u32(rng.below(120)) }
     if serial >= 30 and rng.chance(share_with_options) {
       entry.slack = if rng.chance(0.1) { 0 } else { rng.below(5000) }
-      entry.wakes = rng.chance(0.3)
+      entry.is_quiet = rng.chance(0.7)
     }
 
     was = first_urgent_of(model, :awake)

@@ -11,19 +11,22 @@ part of queue
 // While the machine is awake every timer counts, and while it's asleep only those that wake it do.
 pub type Mode = awake | asleep
 
-// The first time at which one of some entries is urgent, in each mode.
-data Summary { awake: Nanos?, asleep: Nanos? }
+// The first time at which one of some entries is urgent, in each mode, or `no_time` if none counts.
+// Optionals would take twice the room.
+data Summary { awake: Urgency, asleep: Urgency }
 
-fn Summary.get(self, mode: Mode) -> Nanos? {
+type Urgency = u64 where it <= no_time
+
+// It's after any time that a clock can show.
+pub const no_time: u64 = 1 << 63
+
+fn Summary.get(self, mode: Mode) -> Urgency {
   if mode is :awake { @awake } else { @asleep }
 }
 
-// The claims use this for "none", since it's after any time that a clock can show.
-pub spec fn no_time() -> Int { Int.max_value() + 1 }
-
 // When the entry is urgent, if it counts in this mode.
 pub spec fn Entry.urgency(self, mode: Mode) -> Int {
-  if mode is :awake or @wakes { min(@deadline + @slack, Int.max_value()) } else { no_time() }
+  if mode is :awake or not @is_quiet { min(@deadline + @slack, Int.max_value()) } else { no_time }
 }
 
 // The least urgency of the queue's entries, as `urgency_is_least` shows.
@@ -38,7 +41,7 @@ pub proof fn urgency_is_least(queue: Queue, mode: Mode) {
     if queue.entry_of(slot) is some(entry) { queue.urgency(mode) <= entry.urgency(mode) }
   }
 
-  claim queue.urgency(mode) == no_time() or any slot: Slot {
+  claim queue.urgency(mode) == no_time or any slot: Slot {
     queue.entry_of(slot) is some(entry) and entry.urgency(mode) == queue.urgency(mode)
   }
 
@@ -57,28 +60,26 @@ pub proof fn urgency_is_least(queue: Queue, mode: Mode) {
 // The first time at which an entry that counts in this mode is urgent, or none if none counts.
 pub fn Queue.first_urgent(self, mode: Mode) -> Nanos? {
   proved require @is_valid()
-  claim (result else no_time()) == @urgency(mode)
+  claim if result is some(time) { time == @urgency(mode) } else { @urgency(mode) == no_time }
 
   if @size == 0 { return none }
-  if @has_had_options { @summary_at(0).get(mode) } else { @entries[0].deadline }
+  if not @has_had_options { return @entries[0].deadline }
+
+  urgency = @summary_at(0).get(mode)
+  if urgency == no_time { none } else { Int(urgency) }
 }
 
-fn Entry.has_options(self) -> Bool { @slack > 0 or not @wakes }
+fn Entry.has_options(self) -> Bool { @slack > 0 or @is_quiet }
 
 fn Entry.urgent_at(self) -> Nanos { @deadline.saturating_add(@slack) }
 
 fn Entry.summary(self) -> Summary {
-  urgent_at = @urgent_at()
-  Summary { awake: urgent_at, asleep: if @wakes { urgent_at } else { none } }
+  urgent_at = u64(@urgent_at())
+  Summary { awake: urgent_at, asleep: if @is_quiet { no_time } else { urgent_at } }
 }
 
 fn Summary.join(self, other: Summary) -> Summary {
-  Summary { awake: sooner(@awake, other.awake), asleep: sooner(@asleep, other.asleep) }
-}
-
-fn sooner(a: Nanos?, b: Nanos?) -> Nanos? {
-  time = a else return b
-  min(time, b else time)
+  Summary { awake: min(@awake, other.awake), asleep: min(@asleep, other.asleep) }
 }
 
 fn Queue.summary_at(self, position: Size) -> Summary {
@@ -116,15 +117,13 @@ fn Queue.summarize_from(edit self, start: Size) {
 
 fn Queue.summarize(self, position: Size) -> Summary {
   proved require position < @size <= @entries.size == @summaries.size
-  claim every mode: Mode {
-    result.urgency(mode) == @urgency_of_family(position, 4, mode)
-  }
+  claim every mode: Mode { result.get(mode) == @urgency_of_family(position, 4, mode) }
 
   var summary = @entries[position].summary()
   first_child = position * children + 1
   for child in first_child..min(first_child + children, @size) {
     invariant every mode: Mode {
-      summary.urgency(mode) == @urgency_of_family(position, child - first_child, mode)
+      summary.get(mode) == @urgency_of_family(position, child - first_child, mode)
     }
 
     summary = summary.join(@summary_at(child))

@@ -2,20 +2,18 @@
 
 part of queue
 
-spec fn Summary.urgency(self, mode: Mode) -> Int { @get(mode) else no_time() }
-
 // What the summary at a position says, whether it's stored or not.
 spec fn Queue.urgency_at(self, position: Int, mode: Mode) -> Int {
-  if position >= @size { return no_time() }
-  entry = @entries.get(position) else return no_time()
+  if position >= @size { return no_time }
+  entry = @entries.get(position) else return no_time
   if not entry.has_options() { return entry.deadline }
-  summary = @summaries.get(position) else return no_time()
-  summary.urgency(mode)
+  summary = @summaries.get(position) else return no_time
+  summary.get(mode)
 }
 
 // The least urgency of an entry and the summaries of its first `count` children.
 spec fn Queue.urgency_of_family(self, position: Int, count: Int, mode: Mode) -> Int {
-  entry = @entries.get(position) else return no_time()
+  entry = @entries.get(position) else return no_time
   var least = entry.urgency(mode)
   if count >= 1 { least = min(least, @urgency_at(4 * position + 1, mode)) }
   if count >= 2 { least = min(least, @urgency_at(4 * position + 2, mode)) }

@@ -177,6 +177,20 @@ pub fn Queue.postpone_first(edit self, deadline: Nanos) {
   @summarize_from(@sift_down(0, Entry { ..@entries[0], deadline }))
 }
 
+// Gives the slot's entry a deadline that's no sooner. Returns whether that changed the first time
+// at which an entry is urgent.
+pub fn Queue.postpone(edit self, slot: Slot, deadline: Nanos) -> Bool {
+  proved require @is_valid() and @entry_of(slot) is some(entry) and entry.deadline <= deadline
+  claim (old self).entry_of(slot) is some(was)
+    and @is_changed_from(old self, slot, Entry { ..was, deadline })
+  claim @is_valid()
+  claim result == (@urgency(:awake) != (old self).urgency(:awake))
+
+  was_urgent_at = @first_urgent(:awake)
+  @summarize_from(@sift_down(@positions[slot], Entry { ..@get(slot), deadline }))
+  @first_urgent(:awake) != was_urgent_at
+}
+
 // Gives an entry a deadline that's no later. The entries at later positions stay where they are, so
 // a walk up the positions can call this as it goes, and still meet each entry once.
 pub fn Queue.bring_forward(edit self, position: Size, deadline: Nanos) {

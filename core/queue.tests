@@ -98,6 +98,21 @@ test "a walk that brings entries forward meets each one once, and leaves them in
   expect drain(edit queue) == met.map(entry => Int(entry.slot))
 }
 
+test "entries that are postponed from anywhere in the heap come out in order" (seed: u32) {
+  var rng = random.new(seed), queue = Queue.new(120)
+  var model =
+    List.filled_by(120, at => Entry { deadline: rng.below(50), serial: at, slot: u32(at) })
+  for entry in model { _ = queue.insert(entry) }
+  for _ in 0..200 {
+    edit entry = model[rng.below(120)]
+    entry.deadline += rng.below(20)
+    _ = queue.postpone(entry.slot, entry.deadline)
+  }
+
+  model.sort_by(entry => (entry.deadline, entry.serial))
+  expect drain(edit queue) == model.map(entry => Int(entry.slot))
+}
+
 fn first_urgent_of(entries: [Entry], mode: Mode) -> i128? {
   entries
     .filter(entry => mode is :awake or not entry.is_quiet)
@@ -120,7 +135,7 @@ test "a queue knows when its first entry is urgent, whatever is done to it" (see
 
     was = first_urgent_of(model, :awake)
     if model.find_where(other => other.slot == entry.slot) is some(at) {
-      match rng.below(3) {
+      match rng.below(4) {
         0 => {
           _ = model.remove(at)
           expect queue.remove(entry.slot) == (at == 0 or first_urgent_of(model, :awake) != was)
@@ -128,6 +143,11 @@ test "a queue knows when its first entry is urgent, whatever is done to it" (see
         1 => {
           model[0].deadline = max(model[0].deadline, entry.deadline)
           queue.postpone_first(model[0].deadline)
+        }
+        2 => {
+          model[at].deadline = max(model[at].deadline, entry.deadline)
+          expect queue.postpone(entry.slot, model[at].deadline)
+            == (first_urgent_of(model, :awake) != was)
         }
         else => {
           model[at].deadline = min(model[at].deadline, entry.deadline)

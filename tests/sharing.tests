@@ -3,63 +3,9 @@
 import tickless { ClockId, Nanos, Timers }
 import tickless/hardware { Hardware, Limits }
 import tickless/simulator { Board, Simulation }
-
-const second = 1_000_000_000
-const ms = 1_000_000
-
-// A tick is a millisecond, and the alarm can wait for a year.
-const limits = Limits {
-  ticks_per_second: 1000,
-  counter_bits: 64,
-  min_delay: 0,
-  max_delay: 365 * 86_400_000,
-}
+import ./helpers { expect_no_sleep, interrupt, limits, ms, run_until, second, sleep_for }
 
 with Hardware, Simulation = Board.new(limits)
-
-// The tag, the deadline and the missed periods of a firing.
-type Beat = (Char, Int, Int)
-
-// Handles an interrupt, and returns its firings with their deadlines in this unit.
-fn interrupt(edit timers: Timers<Char>, unit: Int = second) -> List<Beat> {
-  var beats = List<Beat>()
-  timers.handle_interrupt(firing => {
-    expect firing.deadline % unit == 0
-    beats.push((firing.tag, firing.deadline / unit, firing.missed))
-  })
-
-  beats
-}
-
-// Stays awake until the steady clock shows `end`, and returns the time and the firings of each
-// interrupt, even one that fired nothing.
-fn run_until(edit timers: Timers<Char>, end: Int, unit: Int = second) -> List<(Int, List<Beat>)> {
-  var interrupts = List<(Int, List<Beat>)>()
-  while Simulation.wait_for_interrupt(u64(end * unit / ms) - Simulation.elapsed()) {
-    now = Int(Simulation.elapsed()) * ms
-    expect now % unit == 0
-    interrupts.push((now / unit, interrupt(edit timers, unit)))
-  }
-
-  interrupts
-}
-
-// Expects the machine to sleep, does so for this many seconds, and returns the limit that it had.
-fn sleep_for(edit timers: Timers<Char>, seconds: Int) -> Nanos? {
-  var limits_given = List<Nanos?>()
-  timers.sleep(longest => {
-    limits_given.push(longest)
-    Simulation.cut_power(counter: 77)
-    seconds * second
-  })
-
-  expect limits_given.size == 1
-  limits_given[0]
-}
-
-fn expect_no_sleep(edit timers: Timers<Char>) {
-  timers.sleep(_ => panic("the machine has to stay awake"))
-}
 
 test "timers on all three clocks share the interrupt of the first that's urgent" {
   var timers = Timers<Char>.new(limits, 4)

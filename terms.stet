@@ -15,9 +15,10 @@ pub spec data Schedule<Tag: Plain> {
 
 // It's none once the timer has ended.
 pub spec fn Timers.schedule_of(self, id: TimerId) -> Schedule<Tag>? {
-  :pending(Timer { serial, clock, first, period, tag }) = try @slots.get(id.slot) else return none
+  :pending(Timer { serial, clock, first, deadline, period, tag }) =
+    try @slots.get(id.slot) else return none
   if serial != id.serial { return none }
-  Entry { deadline, slack, is_quiet, .. } = try @queues[Int(clock)].entry_of(id.slot)
+  Entry { slack, is_quiet, .. } = try @queues[Int(clock)].entry_of(id.slot)
   Schedule { clock, first, deadline, period, tag, slack, wakes: not is_quiet }
 }
 

@@ -145,8 +145,16 @@ pub unique type Timers<Tag: Plain> {
 // A free slot names the next free one. A pending timer has an entry in its clock's queue.
 type SlotState<Tag: Plain> = free(Slot?) | pending(Timer<Tag>)
 
-// `first` is the deadline that it was started with. Its next one is in its entry.
-type Timer<Tag: Plain> { serial: Int, clock: ClockId, first: Nanos, period: Period?, tag: Tag }
+// `first` is the first deadline of its schedule, and `deadline` the next. Its entry has the time at
+// which it's due, which is only later than that for a repeating timer that's been put off.
+type Timer<Tag: Plain> {
+  serial: Int,
+  clock: ClockId,
+  first: Nanos,
+  deadline: Nanos,
+  period: Period?,
+  tag: Tag,
+}
 
 // Takes over the alarm, and starts each clock at 0. It allocates room for `capacity` pending
 // timers.
@@ -250,7 +258,7 @@ pub fn Timers.start_at(
   @first_free = next_free
   @free_slots = proof_only(@free_slots[1..])
   @next_serial += 1
-  @slots[slot] = :pending(Timer { serial, clock, first: deadline, period, tag })
+  @slots[slot] = :pending(Timer { serial, clock, first: deadline, deadline, period, tag })
 
   is_soonest =
     @queues[Int(clock)].insert(Entry { deadline, serial, slot, slack, is_quiet: not wakes })
@@ -324,6 +332,26 @@ pub fn Timers.cancel(edit self, id: TimerId) -> Bool uses Hardware {
   true
 }
 
+// Keeps a timer from being due until its clock has gone on by `delay` from now. It never makes one
+// due sooner. Returns false if the timer had already ended.
+//
+// A one-shot timer's deadline moves to the new time. A repeating one mustn't drift, so it's only
+// held until then, and fires as a late one does.
+pub fn Timers.put_off(edit self, id: TimerId, delay: Nanos) -> Bool fails Refusal uses Hardware {
+  timer = @pending(id) else return false
+  clock = timer.clock
+  new_time = @now(clock).checked_add(delay) else fail Refusal.out_of_range
+  if new_time <= @queues[Int(clock)].get(id.slot).deadline { return true }
+
+  if timer.period is none {
+    @slots[id.slot] = :pending(Timer { ..timer, first: new_time, deadline: new_time })
+  }
+
+  was_soonest = @queues[Int(clock)].postpone(id.slot, new_time)
+  if was_soonest { @aim_alarm() }
+  true
+}
+
 // How long a timer's clock has to go before it's due, or none if the timer has ended.
 pub fn Timers.time_left(edit self, id: TimerId) -> Nanos? uses Hardware {
   claim @has_same_timers(old self)
@@ -334,8 +362,8 @@ pub fn Timers.time_left(edit self, id: TimerId) -> Nanos? uses Hardware {
   }
 
   clock = (try @pending(id)).clock
-  deadline = @queues[Int(clock)].get(id.slot).deadline
-  max(deadline - @now(clock), 0)
+  due_at = @queues[Int(clock)].get(id.slot).deadline
+  max(due_at - @now(clock), 0)
 }
 
 // Fires each timer that's due, urgent or not, and sets the alarm for the rest. The most overdue
@@ -525,10 +553,11 @@ fn Timers.bring_appointments_back(edit self, date: Nanos) {
       }
     }
 
-    Entry { deadline, slot, .. } = @queues[wall].at(position)
+    slot = @queues[wall].at(position).slot
     :pending(timer) = @slots[slot] else panic("a queue only has pending timers")
     if timer.period is some(period)
-        and go_back(timer.first, period, deadline, date) is some(earlier) {
+        and go_back(timer.first, period, timer.deadline, date) is some(earlier) {
+      @slots[slot] = :pending(Timer { ..timer, deadline: earlier })
       @queues[wall].bring_forward(position, earlier)
     }
 
@@ -593,9 +622,10 @@ fn Timers.take_due(edit self, times: Clocks) -> Firing<Tag>? {
 
   claim identical(@clocks, old @clocks) and @next_serial == old @next_serial
 
-  (clock, Entry { deadline, serial, slot, .. }) = try @most_overdue(times)
+  (clock, Entry { serial, slot, .. }) = try @most_overdue(times)
   now = times.now(clock)
   :pending(timer) = @slots[slot] else panic("a queue only has pending timers")
+  deadline = timer.deadline
   CatchUp { missed, next } = if timer.period is some(period) {
     catch_up(deadline, period, now)
   } else {
@@ -603,6 +633,7 @@ fn Timers.take_due(edit self, times: Clocks) -> Firing<Tag>? {
   }
 
   if next is some(later) {
+    @slots[slot] = :pending(Timer { ..timer, deadline: later })
     @queues[Int(clock)].postpone_first(later)
   } else {
     _ = @end_timer(clock, slot)

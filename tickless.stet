@@ -11,7 +11,7 @@ part terms, urgency_lemmas
 import ./core/alarm { Alarm }
 import ./core/clocks { Clocks }
 import ./core/queue { Entry, Mode, Queue, Slot, no_time, urgency_is_least }
-import ./core/schedule { CatchUp, catch_up, go_back }
+import ./core/schedule { CatchUp, catch_up, go_back, latest_hold }
 import ./hardware { Hardware, Limits, Ticks }
 
 // Only the Alarm touches the hardware's alarm, so what it notes is what the hardware was told.
@@ -195,6 +195,9 @@ pub fn Timers.now(edit self, clock: ClockId) -> Nanos uses Hardware {
 // A repeating appointment goes back if it has reported the deadline before its next one, and that's
 // more than a period after the new date. It then waits for the earliest deadline of its schedule
 // that's at or after the date. So this call takes longer the more appointments there are.
+//
+// If `put_off` is holding one for more than two periods after the new date, the hold is cut to
+// that, or ends if the appointment goes back.
 pub fn Timers.set_date(edit self, date: Nanos) fails Refusal uses Hardware {
   claim fails == (date > latest_date)
 
@@ -336,19 +339,31 @@ pub fn Timers.cancel(edit self, id: TimerId) -> Bool uses Hardware {
 // due sooner. Returns false if the timer had already ended.
 //
 // A one-shot timer's deadline moves to the new time. A repeating one mustn't drift, so it's only
-// held until then, and fires as a late one does.
+// held until then, and fires as a late one does. It fails if the new time wouldn't fit, or would
+// leave a repeating appointment more than two periods to go, at or after its first deadline.
 pub fn Timers.put_off(edit self, id: TimerId, delay: Nanos) -> Bool fails Refusal uses Hardware {
   timer = @pending(id) else return false
   clock = timer.clock
-  new_time = @now(clock).checked_add(delay) else fail Refusal.out_of_range
+  now = @now(clock)
+  new_time = now.checked_add(delay) else fail Refusal.out_of_range
   if new_time <= @queues[Int(clock)].get(id.slot).deadline { return true }
 
-  if timer.period is none {
+  if timer.period is some(period) {
+    if clock is :wall and new_time > latest_hold(timer.first, period, now) {
+      fail Refusal.out_of_range
+    }
+  } else {
     @slots[id.slot] = :pending(Timer { ..timer, first: new_time, deadline: new_time })
   }
 
   was_soonest = @queues[Int(clock)].postpone(id.slot, new_time)
-  if was_soonest { @aim_alarm() }
+  if was_soonest {
+    // Aiming leaves an alarm alone once its tick has come, but no timer may need it any more.
+    has_come = @alarm.rings_at is some(ring) and ring <= @clocks.ticks
+    if has_come and @shortest_wait(ClockId.all, :awake) != 0 { @alarm.forget() }
+    @aim_alarm()
+  }
+
   true
 }
 
@@ -553,12 +568,17 @@ fn Timers.bring_appointments_back(edit self, date: Nanos) {
       }
     }
 
-    slot = @queues[wall].at(position).slot
+    Entry { deadline: due_at, slot, .. } = @queues[wall].at(position)
     :pending(timer) = @slots[slot] else panic("a queue only has pending timers")
-    if timer.period is some(period)
-        and go_back(timer.first, period, timer.deadline, date) is some(earlier) {
-      @slots[slot] = :pending(Timer { ..timer, deadline: earlier })
-      @queues[wall].bring_forward(position, earlier)
+    if timer.period is some(period) {
+      latest = latest_hold(timer.first, period, date)
+      if go_back(timer.first, period, timer.deadline, date) is some(earlier) {
+        stays_held = timer.deadline < due_at <= latest
+        @slots[slot] = :pending(Timer { ..timer, deadline: earlier })
+        if not stays_held { @queues[wall].bring_forward(position, earlier) }
+      } else if due_at > latest {
+        @queues[wall].bring_forward(position, latest)
+      }
     }
 
     @update_clocks()  // A long walk could outlast a turn of the counter.

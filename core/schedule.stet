@@ -49,3 +49,11 @@ pub fn go_back(first: Nanos, period: Period, next: Nanos, date: Nanos) -> Nanos?
   if previous < first or previous - date <= period { return none }
   if date <= first { first } else { date + (first - date).floor_mod(period) }
 }
+
+// The latest that a repeating appointment may be held until, while the wall clock shows this date.
+// Any later, it would have more than two periods to go once the clock was at its first deadline.
+pub fn latest_hold(first: Nanos, period: Period, date: Nanos) -> Nanos {
+  claim result == min(max(first, date) + 2 * period, Int.max_value())
+
+  max(first, date).saturating_add(period).saturating_add(period)
+}

@@ -31,3 +31,12 @@ test "going back doesn't overflow at the ends of the clock" {
   expect go_back(0, 1, last, last - 3) == last - 3
   expect go_back(1, last / 2, last, 0) == 1
 }
+
+test latest_hold {
+  100, 10, 150 => 170
+  100, 10, 100 => 120
+  100, 10, 0   => 120
+}
+
+expect latest_hold(2, Int.max_value() / 2, 0) == Int.max_value()
+expect latest_hold(0, Int.max_value(), Int.max_value()) == Int.max_value()

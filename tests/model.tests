@@ -35,6 +35,16 @@ data ModelTimer {
   period: Int?,
   slack: Int,
   wakes: Bool,
+  // The new time that a repeating timer was put off until, if it hasn't fired since.
+  held_until: Int? = none,
+}
+
+fn ModelTimer.due_at(self) -> Int { max(@deadline, @held_until else 0) }
+
+// Whether it's a repeating appointment that would have more than two periods to go, at this date or
+// when the wall clock reached its first deadline.
+fn ModelTimer.is_silenced(self, date: Int) -> Bool {
+  @clock == :wall and @period is some(period) and @due_at() - max(date, @first) > 2 * period
 }
 
 type Model {
@@ -65,10 +75,10 @@ fn Model.now(self, clock: ClockId) -> Int {
   }
 }
 
-fn Model.time_left(self, timer: ModelTimer) -> Int { max(timer.deadline - @now(timer.clock), 0) }
+fn Model.time_left(self, timer: ModelTimer) -> Int { max(timer.due_at() - @now(timer.clock), 0) }
 
 fn Model.time_until_urgent(self, timer: ModelTimer) -> Int {
-  urgent_at = timer.deadline.checked_add(timer.slack) else Int.max_value()
+  urgent_at = timer.due_at().checked_add(timer.slack) else Int.max_value()
   max(urgent_at - @now(timer.clock), 0)
 }
 
@@ -80,7 +90,12 @@ fn Model.note_urgent(edit self) {
 // Walks each schedule one period at a time, and returns the firings that are owed.
 fn Model.fire(edit self) -> List<Firing<Int>> {
   var firings = List<Firing<Int>>(), remaining = List<ModelTimer>()
-  for timer in @pending {
+  for timer in @pending.sorted_by(timer => (timer.due_at() - @now(timer.clock), timer.tag)) {
+    if @time_left(timer) > 0 {
+      remaining.push(timer)
+      continue
+    }
+
     ModelTimer { tag, clock, deadline, period, .. } = timer
     now = @now(clock)
     var next = deadline, passed = 0
@@ -90,16 +105,15 @@ fn Model.fire(edit self) -> List<Firing<Int>> {
       passed += 1
     }
 
-    if passed > 0 {
-      firings.push(Firing { timer: @ids[tag], tag, clock, deadline, now, missed: passed - 1 })
+    firings.push(Firing { timer: @ids[tag], tag, clock, deadline, now, missed: passed - 1 })
+    if next > now {
+      remaining.push(ModelTimer { ..timer, deadline: next, held_until: none })
     }
-
-    if next > now { remaining.push(ModelTimer { ..timer, deadline: next }) }
   }
 
   @pending = remaining
   @urgent_since = none
-  firings.sorted_by(firing => (firing.deadline - firing.now, firing.tag))
+  firings
 }
 
 // An appointment that goes back walks its schedule again from the start.
@@ -111,6 +125,10 @@ fn Model.set_date(edit self, date: Int) {
     if timer.clock == :wall and @reported.has((timer.tag, previous)) and previous > date + period {
       timer.deadline = timer.first
       while timer.deadline < date { timer.deadline += period }
+      if timer.is_silenced(date) { timer.held_until = none }
+    } else if timer.is_silenced(date) {
+      latest = max(date, timer.first) + 2 * period
+      timer.held_until = if latest > timer.deadline { latest } else { none }
     }
   }
 }
@@ -164,19 +182,57 @@ fn start(edit timers: Timers<Int>, edit model: Model, edit rng: Rng) {
   }
 }
 
-fn cancel(edit timers: Timers<Int>, edit model: Model, edit rng: Rng) {
-  if model.ids.is_empty() { return }
-  tag = if rng.chance(0.7) and rng.choice(model.pending) is some(timer) {
+// It's usually a pending timer's.
+fn Model.some_tag(self, edit rng: Rng) -> Int? {
+  if @ids.is_empty() { return none }
+  if rng.chance(0.7) and rng.choice(@pending) is some(timer) {
     timer.tag
   } else {
-    rng.below(model.ids.size)
+    rng.below(@ids.size)
   }
+}
 
+fn cancel(edit timers: Timers<Int>, edit model: Model, edit rng: Rng) {
+  tag = model.some_tag(edit rng) else return
   time_left =
     model.pending.first_where(timer => timer.tag == tag).map(timer => model.time_left(timer))
   expect timers.time_left(model.ids[tag]) == time_left
   expect timers.cancel(model.ids[tag]) == (time_left is not none)
   model.pending.retain(timer => timer.tag != tag)
+}
+
+fn put_off(edit timers: Timers<Int>, edit model: Model, edit rng: Rng) {
+  tag = model.some_tag(edit rng) else return
+  id = model.ids[tag]
+  at = model.pending.find_where(timer => timer.tag == tag) else {
+    expect not timers.put_off(id, rng.below(Int.max_value()))
+    return
+  }
+
+  var timer = model.pending[at]
+  now = model.now(timer.clock)
+  if now > 0 and rng.chance(0.05) {
+    expect timers.put_off(id, Int.max_value() - now + 1) fails :out_of_range
+    return
+  }
+
+  // Some delays are within a nanosecond of the time that's left, or of whole periods.
+  delay = match rng.below(4) {
+    0 => max(model.time_left(timer) + rng.below(3) - 1, 0)
+    1 => max(rng.below(3) * (timer.period else 0) + rng.below(3) - 1, 0)
+    else => model.some_time(edit rng, 90)
+  }
+
+  if timer.due_at() < now + delay {
+    if timer.period is none { timer.deadline = now + delay } else { timer.held_until = now + delay }
+  }
+
+  if timer.is_silenced(now) {
+    expect timers.put_off(id, delay) fails :out_of_range
+  } else {
+    expect timers.put_off(id, delay)
+    model.pending[at] = timer
+  }
 }
 
 // Some dates are within a nanosecond of a repeating appointment's earlier deadlines.
@@ -236,7 +292,8 @@ fn idle(edit timers: Timers<Int>, edit model: Model, ticks: Int) {
     if waited > 0 { Simulation.stay_busy(1) }
     model.note_urgent()
     while Simulation.wait_for_interrupt(0) {
-      // One that was already pending may have been for a timer that's since been canceled.
+      // One that was already pending may have been for a timer that's since been canceled or put
+      // off.
       if model.limits == wide and waited > 0 { expect model.urgent_since is not none }
       interrupt(edit timers, edit model)
     }
@@ -259,14 +316,15 @@ fn skip_decades(edit timers: Timers<Int>, edit model: Model, edit rng: Rng) {
 fn run_history(limits: Limits, is_long_after_boot: Bool, option_chance: F64, edit rng: Rng) {
   var timers = Timers<Int>.new(limits, capacity), model = Model { limits, option_chance }
   if is_long_after_boot { skip_decades(edit timers, edit model, edit rng) }
-  for _ in 0..200 {
-    match rng.below(13) {
+  for _ in 0..250 {
+    match rng.below(16) {
       0..=3 => start(edit timers, edit model, edit rng)
       4 | 5 => cancel(edit timers, edit model, edit rng)
       6 => set_date(edit timers, edit model, edit rng)
       7 => sleep(edit timers, edit model, edit rng)
       8 => stay_busy(edit model, rng.below(30))
       9 => interrupt(edit timers, edit model)
+      10..=12 => put_off(edit timers, edit model, edit rng)
       else => idle(edit timers, edit model, rng.below(if rng.chance(0.2) { 150 } else { 6 }))
     }
 

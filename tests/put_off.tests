@@ -1,7 +1,7 @@
 // Putting off a pending timer.
 
-import tickless { ClockId, Firing, Timers }
-import tickless/hardware { Hardware }
+import tickless { ClockId, Firing, TimerId, Timers }
+import tickless/hardware { Hardware, Limits }
 import tickless/simulator { Board, Simulation }
 import ./helpers { expect_no_sleep, interrupt, limits, run_until, second, sleep_for }
 
@@ -113,6 +113,29 @@ test "a timer whose alarm has rung can still be put off" {
   expect run_until(edit timers, 100) == [(12, []), (17, [('A', 17, 0)])]
 }
 
+test "the alarm follows at once when the only urgent timer is put off" {
+  var timers = Timers<Char>.new(limits, 1)
+  a = timers.start_at(each(ClockId.all), 0, 'A')
+  expect timers.put_off(a, 5 * second)
+  expect run_until(edit timers, 100) == [(5, [('A', 5, 0)])]
+}
+
+test "putting one timer off again and again doesn't hold up another's alarm" {
+  slow_alarm = Limits { ..limits, min_delay: 3000 }
+  with Hardware, Simulation = Board.new(slow_alarm) {
+    var timers = Timers<Char>.new(slow_alarm, 2)
+    a = timers.start_at(each(ClockId.all), 0, 'A')
+    deadline = each(0, 2, 3)
+    _ = timers.start_at(:steady, deadline * second, 'B')
+    for _ in 0..3 {
+      expect timers.put_off(a, 1_500_000_000)
+      Simulation.stay_busy(1000)
+    }
+
+    expect run_until(edit timers, 3) == [(3, [('B', deadline, 0)])]
+  }
+}
+
 test "a repeating timer that's put off fires late, and stays on its schedule" {
   var timers = Timers<Char>.new(limits, 1)
   a = timers.start_at(each(ClockId.all), 10 * second, 'A', period: 10 * second)
@@ -133,4 +156,78 @@ test "a repeating timer's turn and slack go by the new time, and not by the dead
   expect timers.put_off(a, 55 * second)
   expect run_until(edit timers, 64)
     == [(59, [('B', 54, 0), ('A', 10, 4), ('C', 55, 0)]), (64, [('A', 60, 0)])]
+}
+
+// Its deadlines are at 1,000 s, 1,100 s and so on, and it has reported those up to this date.
+fn appointment_at(edit timers: Timers<Char>, date: Int) -> TimerId {
+  id = timers.start_at(:wall, 1000 * second, 'A', period: 100 * second)
+  timers.set_date(date * second)
+  _ = run_until(edit timers, 0)
+  id
+}
+
+test "a repeating appointment can't be given more than two periods to go" {
+  (date, longest, beat) = each((1550, 200, ('A', 1600, 1)), (300, 900, ('A', 1000, 2)))
+  var timers = Timers<Char>.new(limits, 1)
+  a = appointment_at(edit timers, date)
+  left = timers.time_left(a)
+  expect timers.put_off(a, longest * second + 1) fails :out_of_range
+  expect timers.time_left(a) == left
+  expect timers.put_off(a, longest * second)
+  expect run_until(edit timers, longest) == [(longest, [beat])]
+}
+
+test "a repeating relative timer on the wall clock can be put off for any number of periods" {
+  var timers = Timers<Char>.new(limits, 1)
+  a = timers.start_after(:wall, 10 * second, 'A', period: 10 * second)
+  timers.set_date(5000 * second)
+  expect timers.put_off(a, 95 * second)
+  timers.set_date(0)
+  expect run_until(edit timers, 100) == [(95, [('A', 10, 8)]), (100, [('A', 100, 0)])]
+}
+
+// It owes 1,600 s, and is held until 1,730 s. It goes back for a date before 1,400 s.
+test "a new date only cuts a hold short if it would leave more than two periods to go" {
+  (date, left, beat) = each(
+    (1800, 0, ('A', 1600, 2)),
+    (1700, 30, ('A', 1600, 1)),
+    (1530, 200, ('A', 1600, 1)),
+    (1499, 200, ('A', 1600, 0)),
+    (1400, 200, ('A', 1600, 0)),
+    (1399, 1, ('A', 1400, 0)),
+    (0, 1000, ('A', 1000, 0)),
+  )
+
+  var timers = Timers<Char>.new(limits, 1)
+  a = appointment_at(edit timers, 1550)
+  expect timers.put_off(a, 180 * second)
+  timers.set_date(date * second)
+  expect timers.time_left(a) == left * second
+  expect run_until(edit timers, left) == [(left, [beat])]
+}
+
+test "an appointment that goes back is still held, if that's within two periods of its first" {
+  var timers = Timers<Char>.new(limits, 1)
+  a = appointment_at(edit timers, 1000)
+  expect timers.put_off(a, 150 * second)
+  timers.set_date(500 * second)
+  expect run_until(edit timers, 700) == [(650, [('A', 1000, 1)]), (700, [('A', 1200, 0)])]
+}
+
+test "deadlines that an appointment is held past don't count as reported" {
+  var timers = Timers<Char>.new(limits, 1)
+  a = appointment_at(edit timers, 1000)
+  timers.set_date(9000 * second)
+  expect timers.put_off(a, 50 * second)
+  timers.set_date(950 * second)
+  expect run_until(edit timers, 250) == [(250, [('A', 1100, 1)])]
+}
+
+test "a one-shot appointment keeps its new time, however far the date goes back" {
+  var timers = Timers<Char>.new(limits, 1)
+  a = timers.start_at(:wall, 10 * second, 'A')
+  timers.set_date(9000 * second)
+  expect timers.put_off(a, 50 * second)
+  timers.set_date(0)
+  expect run_until(edit timers, 10_000) == [(9050, [('A', 9050, 0)])]
 }

@@ -21,6 +21,7 @@ const most_lateness = 1095
 
 data Costs {
   start: Duration = 0s,
+  put_off: Duration = 0s,
   cancel: Duration = 0s,
   fire: Duration = 0s,
   repeat: Duration = 0s,
@@ -29,10 +30,10 @@ data Costs {
 fn main() {
   with Hardware, Simulation = Board.new(limits) {
     Console.print("Reading a clock takes {time_readings()} ns.")
-    Console.print("   timers   start  cancel    fire  repeat  (ns each)")
+    Console.print("   timers   start put off  cancel    fire  repeat  (ns each)")
     for count in [10, 1000, 100_000, 1_000_000] {
-      Costs { start, cancel, fire, repeat } = time_timers(count)
-      cells = [start, cancel, fire, repeat].map(total => "{per_call(total)}".pad_start(8))
+      Costs { start, put_off, cancel, fire, repeat } = time_timers(count)
+      cells = [start, put_off, cancel, fire, repeat].map(total => "{per_call(total)}".pad_start(8))
       Console.print(count.with_commas().pad_start(9) + cells.join(""))
     }
   }
@@ -66,6 +67,7 @@ fn time_timers(count: Size) -> Costs {
   for _ in 0..calls_per_size / count {
     costs.start += timed(() => start_timers(edit timers, edit ids, edit rng, count, none))
     rng.shuffle(edit ids)
+    costs.put_off += timed(() => put_timers_off(edit timers, ids, edit rng))
     costs.cancel += timed(() => cancel_timers(edit timers, ids))
 
     start_timers(edit timers, edit ids, edit rng, count, none)
@@ -89,6 +91,17 @@ fn start_timers(
     ids.push(timers.start_after(:steady, rng.below(span), tag, period) catch _ {
       panic("there's room for each timer")
     })
+  }
+}
+
+// Each new time is after all of the deadlines, so each call moves its timer.
+fn put_timers_off(edit timers: Timers<Int>, ids: [TimerId], edit rng: Rng) {
+  for id in ids {
+    is_pending = timers.put_off(id, span + rng.below(span)) catch _ {
+      panic("that delay is in range")
+    }
+
+    if not is_pending { panic("a timer was lost") }
   }
 }
 

@@ -1,7 +1,7 @@
 // A million timers share one 16-bit alarm.
 
 import random
-import tickless { ClockId, TimerId, Timers }
+import tickless { ClockId, Period, TimerId, Timers }
 import tickless/hardware { Hardware, Limits }
 import tickless/simulator { Board, Simulation }
 
@@ -19,6 +19,7 @@ fn main() {
   cancel_a_third()
   put_the_date_right()
   share_wake_ups()
+  put_each_off()
 }
 
 fn cancel_a_third() {
@@ -109,5 +110,39 @@ fn share_wake_ups() {
     }
 
     if fired != deadlines.count(deadline => deadline <= now) { panic("a timer was left behind") }
+  }
+}
+
+// The core is full, and each timer is put off three times. Half of them repeat once a minute.
+fn put_each_off() {
+  with Hardware, Simulation = Board.new(limits) {
+    var timers = Timers<Int>.new(limits, count), rng = random.new(1), ids = List<TimerId>()
+    deadlines = List.filled_by(count, _ => rng.below(50 * second))
+    for tag, deadline in deadlines {
+      period: Period? = if tag % 2 == 0 { 60 * second } else { none }
+      ids.push(timers.start_at(ClockId.all[rng.below(3)], deadline, tag, period))
+    }
+
+    var due_times = copy deadlines, is_owed = List.filled(count, true)
+    for _ in 0..3 {
+      for tag, id in ids {
+        delay = rng.below(50 * second)
+        if not timers.put_off(id, delay) { panic("a timer was lost") }
+        due_times[tag] = max(due_times[tag], delay)
+      }
+    }
+
+    while Simulation.elapsed() <= 51 * limits.ticks_per_second {
+      if not Simulation.wait_for_interrupt(limits.max_delay) { panic("the alarm wasn't set") }
+      timers.handle_interrupt(firing => {
+        tag = firing.tag
+        expected = if tag % 2 == 0 { deadlines[tag] } else { due_times[tag] }
+        if not replace(edit is_owed[tag], false) { panic("a timer fired twice") }
+        if not 0 <= firing.now - due_times[tag] < 5000 { panic("a timer wasn't on time") }
+        if firing.deadline != expected { panic("a deadline was wrong") }
+      })
+    }
+
+    if is_owed.has(true) { panic("a timer never fired") }
   }
 }

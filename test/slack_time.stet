@@ -1,5 +1,6 @@
-// Starting, canceling and firing take logarithmic time, whatever the slacks. As cancel_time.stet
-// does, this compares two sizes on the same machine, and takes the best of many short rounds.
+// Starting, putting off, canceling and firing take logarithmic time, whatever the slacks. As
+// cancel_time.stet does, this compares two sizes on the same machine, and takes the best of many
+// short rounds.
 
 import random
 import tickless { TimerId, Timers }
@@ -22,7 +23,12 @@ const calls_per_round = 512
 // A search for the first urgent timer would have to pass all of the others in each of these.
 type Crowd = last_is_urgent_first | none_is_ever_urgent | none_wakes
 
-data Costs { start: Duration = 1h, cancel: Duration = 1h, fire: Duration = 1h }
+data Costs {
+  start: Duration = 1h,
+  cancel: Duration = 1h,
+  fire: Duration = 1h,
+  put_off: Duration = 1h,
+}
 
 fn main() {
   with Hardware = Board.new(limits) {
@@ -32,6 +38,7 @@ fn main() {
       compare(short.start, long.start)
       compare(short.cancel, long.cancel)
       compare(short.fire, long.fire)
+      compare(short.put_off, long.put_off)
     }
   }
 }
@@ -72,14 +79,32 @@ fn best_times(count: Size, crowd: Crowd) -> Costs {
     )
 
     firing = timed(() => for _ in 0..calls_per_round { fire_one(edit timers) })
+    putting_off = time_putting_off(edit timers, count)
     best = Costs {
       start: min(best.start, starting),
       cancel: min(best.cancel, canceling),
       fire: min(best.fire, firing),
+      put_off: min(best.put_off, putting_off),
     }
   }
 
   best
+}
+
+// Each timer is the first to be urgent, and goes from the top of the heap to behind the crowd.
+fn time_putting_off(edit timers: Timers<Int>, count: Size) -> Duration {
+  var ids = List<TimerId>()
+  for at in 0..calls_per_round { ids.push(start(edit timers, 0, at + 1, wakes: true)) }
+
+  took = timed(
+    () => for id in ids {
+      is_pending = timers.put_off(id, count + 1) catch _ { panic("that delay is in range") }
+      if not is_pending { panic("a timer was lost") }
+    }
+  )
+
+  for id in ids { _ = timers.cancel(id) }
+  took
 }
 
 // Starts a timer that's due, sleeps while it is, and collects it.

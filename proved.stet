@@ -3,7 +3,7 @@
 import ./core/clocks { Clocks }
 import ./hardware { Hardware, Limits, Ticks }
 import ./simulator { Board, Simulation }
-import ./tickless { ClockId, Nanos, Period, Timers }
+import ./tickless { ClockId, Nanos, Period, TimerId, Timers }
 
 // Makes each call that the core has, apart from `new`. The claim is here and not on those methods,
 // where it would also forbid a user's own closures and driver to allocate.
@@ -22,6 +22,7 @@ pub fn make_every_call(
     timers.set_date(timers.now(clock))
     _ = timers.time_left(timers.start_at(clock, time, 0, period, slack, wakes))
     _ = timers.cancel(timers.start_after(clock, time, 0, period, slack, wakes))
+    _ = timers.put_off(timers.start_at(clock, 0, 0, period, slack, wakes), time)
     timers.handle_interrupt(_ => {})
     timers.sleep(_ => time)
   }
@@ -58,6 +59,16 @@ pub fn set_date_before_appointment(
   timer = timers.start_at(:wall, deadline, 0)
   timers.set_date(date)
   timers.time_left(timer)
+}
+
+// A timer that's been put off has at least the delay to go, less the time that these calls took.
+pub fn put_off_and_ask(edit timers: Timers<Int>, id: TimerId, delay: Nanos) -> Nanos? {
+  claim if succeeds and (old timers).schedule_of(id) is not none {
+    result is some(left) and left >= delay - time_between(old timers, timers)
+  }
+
+  _ = timers.put_off(id, delay)
+  timers.time_left(id)
 }
 
 // Whatever date is accepted, relative timers count a sleep that ends within 50 years of boot.

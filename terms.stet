@@ -3,6 +3,7 @@
 part of tickless
 
 // A pending timer, as the claims see it. `first` is its first deadline, and `deadline` its next.
+// It's due `held_for` after that, which is 0 unless it repeats and has been put off.
 pub spec data Schedule<Tag: Plain> {
   clock: ClockId,
   first: Nanos,
@@ -11,6 +12,7 @@ pub spec data Schedule<Tag: Plain> {
   tag: Tag,
   slack: Nanos = 0,
   wakes: Bool = true,
+  held_for: Int = 0,
 }
 
 // It's none once the timer has ended.
@@ -18,9 +20,12 @@ pub spec fn Timers.schedule_of(self, id: TimerId) -> Schedule<Tag>? {
   :pending(Timer { serial, clock, first, deadline, period, tag }) =
     try @slots.get(id.slot) else return none
   if serial != id.serial { return none }
-  Entry { slack, is_quiet, .. } = try @queues[Int(clock)].entry_of(id.slot)
-  Schedule { clock, first, deadline, period, tag, slack, wakes: not is_quiet }
+  Entry { deadline: due_at, slack, is_quiet, .. } = try @queues[Int(clock)].entry_of(id.slot)
+  held_for = due_at - deadline
+  Schedule { clock, first, deadline, period, tag, slack, wakes: not is_quiet, held_for }
 }
+
+pub spec fn Schedule.due_at(self) -> Int { @deadline + @held_for }
 
 pub spec fn Timers.has_same_timers(self, before: Timers<Tag>) -> Bool {
   every id: TimerId { identical(@schedule_of(id), before.schedule_of(id)) }
@@ -40,14 +45,15 @@ pub spec fn Timers.has_ended(self, id: TimerId) -> Bool {
 // How many more timers can be started.
 pub spec fn Timers.room(self) -> Int { @slots.count(state => state is :free(_)) }
 
-// Whether the firing is for a pending timer whose deadline has come, and has that timer's tag,
+// Whether the firing is for a pending timer that's due, and has that timer's tag,
 // clock and deadline, and the exact number of its later deadlines that have come too.
 pub spec fn Timers.owes(self, firing: Firing<Tag>) -> Bool {
-  Schedule { clock, deadline, period, tag, .. } = @schedule_of(firing.timer) else return false
+  Schedule { clock, deadline, period, tag, held_for, .. } =
+    @schedule_of(firing.timer) else return false
   firing.clock == clock
     and firing.deadline == deadline
     and identical(firing.tag, tag)
-    and deadline <= firing.now
+    and deadline <= deadline + held_for <= firing.now
     and if period is some(step) {
       deadline + firing.missed * step <= firing.now < deadline + (firing.missed + 1) * step
     } else {
@@ -65,6 +71,7 @@ pub spec fn Timers.has_moved_past(self, before: Timers<Tag>, firing: Firing<Tag>
 
   @schedule_of(firing.timer) is some(schedule)
     and schedule.deadline == next
+    and schedule.held_for == 0
     and schedule.clock == was.clock
     and schedule.first == was.first
     and schedule.period == period
@@ -74,11 +81,11 @@ pub spec fn Timers.has_moved_past(self, before: Timers<Tag>, firing: Firing<Tag>
 }
 
 internal spec fn Timers.is_due(self, id: TimerId, times: Clocks) -> Bool {
-  @schedule_of(id) is some(schedule) and schedule.deadline <= times.now(schedule.clock)
+  @schedule_of(id) is some(schedule) and schedule.due_at() <= times.now(schedule.clock)
 }
 
 // When the timer's slack runs out, or the latest time that a clock can show if that's sooner.
-pub spec fn Schedule.urgent_at(self) -> Int { min(@deadline + @slack, Int.max_value()) }
+pub spec fn Schedule.urgent_at(self) -> Int { min(@due_at() + @slack, Int.max_value()) }
 
 // `wakes` is what the timer was told, which a steady timer ignores.
 pub spec fn Schedule.wakes_machine(self) -> Bool { @wakes and @clock != :steady }
@@ -95,9 +102,15 @@ spec fn Timers.is_urgent(self, id: TimerId, times: Clocks) -> Bool {
 spec fn Timers.has_none_ahead_of(self, lateness: Int, serial: Int, times: Clocks) -> Bool {
   every id: TimerId {
     if @schedule_of(id) is some(schedule) {
-      is_in_order(lateness, serial, times.now(schedule.clock) - schedule.deadline, id.serial)
+      is_in_order(lateness, serial, times.now(schedule.clock) - schedule.due_at(), id.serial)
     }
   }
+}
+
+// How long the firing's timer had been due for, going by its schedule from before it fired.
+spec fn Timers.lateness_of(self, firing: Firing<Tag>) -> Int {
+  schedule = @schedule_of(firing.timer) else return 0
+  firing.now - schedule.due_at()
 }
 
 spec fn is_in_order(lateness: Int, serial: Int, next_lateness: Int, next_serial: Int) -> Bool {
@@ -118,23 +131,58 @@ pub spec fn Schedule.goes_back_at(self, date: Nanos) -> Bool {
   @clock == :wall and previous >= @first and previous > date + period
 }
 
+// Whether it's a repeating appointment that, if it were due at this time, would have more than two
+// periods to go at this date, or once the wall clock reached its first deadline.
+pub spec fn Schedule.is_silent_until(self, time: Int, date: Int) -> Bool {
+  @clock == :wall and @period is some(period) and time - max(date, @first) > 2 * period
+}
+
 // Whether a timer is as it was in `before`, except that one which goes back at this date waits for
-// the earliest deadline of its schedule that's at or after the date.
+// the earliest deadline of its schedule that's at or after the date. A hold only changes if it
+// would silence an appointment. Then it ends if that goes back, and is otherwise cut to fit.
 pub spec fn Timers.has_followed_date(self, before: Timers<Tag>, id: TimerId, date: Nanos) -> Bool {
-  if before.schedule_of(id) is some(was) and was.goes_back_at(date) and was.period is some(period) {
-    @schedule_of(id) is some(schedule)
-      and identical(schedule, Schedule { ..was, deadline: schedule.deadline })
+  was = before.schedule_of(id) else return @schedule_of(id) is none
+  schedule = @schedule_of(id) else return false
+  period = was.period else return identical(schedule, was)
+  is_silent = was.is_silent_until(was.due_at(), date)
+  if was.goes_back_at(date) {
+    identical(schedule, Schedule {
+      ..was,
+      deadline: schedule.deadline,
+      held_for: schedule.held_for,
+    })
       and was.includes(schedule.deadline)
       and schedule.deadline >= date
       and (schedule.deadline == was.first or schedule.deadline - period < date)
+      and schedule.due_at()
+        == if was.held_for > 0 and not is_silent { was.due_at() } else { schedule.deadline }
   } else {
-    identical(@schedule_of(id), before.schedule_of(id))
+    due_at = if is_silent { max(date, was.first) + 2 * period } else { was.due_at() }
+    identical(schedule, Schedule { ..was, held_for: due_at - was.deadline })
   }
 }
 
-// Whether it's the same timer, with the same deadline or one that's whole periods later.
+// Whether the timer can't be put off until this time, when its clock shows `now`.
+pub spec fn Schedule.cannot_wait_until(self, time: Int, now: Int) -> Bool {
+  time > Int.max_value() or (time > @due_at() and @is_silent_until(time, now))
+}
+
+// Whether it's the same timer, and is due at this time unless it was due later. A repeating timer
+// keeps its schedule, and a one-shot timer's only deadline is when it's due.
+pub spec fn Schedule.is_put_off_from(self, was: Schedule<Tag>, time: Int) -> Bool {
+  @due_at() == max(was.due_at(), time)
+    and if was.period is none {
+      identical(self, Schedule { ..was, first: @deadline, deadline: @deadline })
+    } else {
+      identical(self, Schedule { ..was, held_for: @held_for })
+    }
+}
+
+// Whether it's the same timer, with the same deadline or one that's whole periods later, and is
+// due no sooner.
 pub spec fn Schedule.continues(self, was: Schedule<Tag>) -> Bool {
   @clock == was.clock
+    and @due_at() >= was.due_at()
     and @first == was.first
     and @period == was.period
     and @slack == was.slack
@@ -151,10 +199,8 @@ pub spec fn Schedule.continues(self, was: Schedule<Tag>) -> Bool {
 // clock reaches its first deadline.
 pub spec fn Timers.has_no_silent_appointment(self) -> Bool {
   every id: TimerId {
-    if @schedule_of(id) is some(schedule)
-        and schedule.clock == :wall
-        and schedule.period is some(period) {
-      schedule.deadline - max(@clocks.now(:wall), schedule.first) <= 2 * period
+    if @schedule_of(id) is some(schedule) {
+      not schedule.is_silent_until(schedule.due_at(), @clocks.now(:wall))
     }
   }
 }

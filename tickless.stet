@@ -103,8 +103,16 @@ pub unique type Timers<Tag: Plain> {
     }
   }
 
-  // No call changes that schedule, and only a new date can take a timer back along it.
-  claim every pub method except [set_date] {
+  // None is due before that deadline, and only a repeating one is ever held past it.
+  claim every id: TimerId {
+    if @schedule_of(id) is some(Schedule { period, held_for, .. }) {
+      held_for == 0 or (held_for > 0 and period is not none)
+    }
+  }
+
+  // No call changes that schedule, and only a new date can take a timer back along it. `put_off`
+  // claims the same of all but the one-shot timer that it's given.
+  claim every pub method except [set_date, put_off] {
     every id: TimerId {
       if (old self).schedule_of(id) is some(was) and @schedule_of(id) is some(schedule) {
         schedule.continues(was)
@@ -130,8 +138,9 @@ pub unique type Timers<Tag: Plain> {
   // The claims about the alarm go by these limits, so they have to stay the ones given to `new`.
   claim every method { @alarm.limits == old @alarm.limits }
 
-  // Once a timer is urgent, no run of calls can put off its interrupt.
-  claim every pub method except [handle_interrupt] {
+  // Once a timer is urgent, no run of calls can put off its interrupt. `put_off` claims the same of
+  // all but the timer that it moves.
+  claim every pub method except [handle_interrupt, put_off] {
     every id: TimerId {
       if (old self).is_urgent(id, old @clocks) and @is_urgent(id, @clocks) {
         @alarm.rings_no_later_than(old @alarm)
@@ -201,7 +210,7 @@ pub fn Timers.now(edit self, clock: ClockId) -> Nanos uses Hardware {
 pub fn Timers.set_date(edit self, date: Nanos) fails Refusal uses Hardware {
   claim fails == (date > latest_date)
 
-  // No deadline changes but by that rule, and the clocks of relative timers don't jump.
+  // No timer changes but by those rules, and the clocks of relative timers don't jump.
   claim if succeeds {
     every id: TimerId { @has_followed_date(old self, id, date) }
   } else {
@@ -292,7 +301,7 @@ pub fn Timers.start_after(
   claim if succeeds {
     @schedule_of(result) is some(schedule)
       and schedule.clock == (if clock == :steady { ClockId.steady } else { :boot })
-      and schedule.first == schedule.deadline
+      and schedule.first == schedule.deadline == schedule.due_at()
       and schedule.period == period
       and schedule.slack == slack
       and schedule.wakes == wakes
@@ -342,6 +351,44 @@ pub fn Timers.cancel(edit self, id: TimerId) -> Bool uses Hardware {
 // held until then, and fires as a late one does. It fails if the new time wouldn't fit, or would
 // leave a repeating appointment more than two periods to go, at or after its first deadline.
 pub fn Timers.put_off(edit self, id: TimerId, delay: Nanos) -> Bool fails Refusal uses Hardware {
+  claim if (old self).schedule_of(id) is none {
+    succeeds and not result and identical(self, old self)
+  }
+
+  // The new time counts from a fresh reading of the timer's own clock.
+  claim if (old self).schedule_of(id) is some(was) {
+    any Timers.now(_, on) returned now {
+      on == was.clock
+        and (old @clocks).now(on) <= now <= @clocks.now(on)
+        and if was.cannot_wait_until(now + delay, now) {
+          fails :out_of_range
+        } else {
+          succeeds
+            and result
+            and @schedule_of(id) is some(schedule)
+            and schedule.is_put_off_from(was, now + delay)
+        }
+    }
+  }
+
+  claim @has_same_timers_except(old self, id) and @room() == (old self).room()
+  claim if fails { @has_same_timers(old self) and identical(@alarm, old @alarm) }
+
+  // The timer is never lost or due sooner, and doesn't drift if it repeats.
+  claim if (old self).schedule_of(id) is some(was) {
+    @schedule_of(id) is some(schedule)
+      and schedule.due_at() >= was.due_at()
+      and (was.period is none or schedule.continues(was))
+  }
+
+  // It holds up no interrupt for an urgent timer that it doesn't move.
+  claim every other: TimerId {
+    if (old self).is_urgent(other, old @clocks)
+        and identical(@schedule_of(other), (old self).schedule_of(other)) {
+      @alarm.rings_no_later_than(old @alarm)
+    }
+  }
+
   timer = @pending(id) else return false
   clock = timer.clock
   now = @now(clock)
@@ -371,7 +418,7 @@ pub fn Timers.put_off(edit self, id: TimerId, delay: Nanos) -> Bool fails Refusa
 pub fn Timers.time_left(edit self, id: TimerId) -> Nanos? uses Hardware {
   claim @has_same_timers(old self)
   claim if @schedule_of(id) is some(schedule) {
-    result == max(schedule.deadline - @clocks.now(schedule.clock), 0)
+    result == max(schedule.due_at() - @clocks.now(schedule.clock), 0)
   } else {
     result is none
   }
@@ -384,7 +431,7 @@ pub fn Timers.time_left(edit self, id: TimerId) -> Nanos? uses Hardware {
 // Fires each timer that's due, urgent or not, and sets the alarm for the rest. The most overdue
 // come first. A kernel that's awake anyway can call this although the alarm hasn't rung.
 pub fn Timers.handle_interrupt(edit self, fire: fn(Firing<Tag>)) uses Hardware {
-  // Only a pending timer fires, and not before its own clock has reached its deadline.
+  // Only a pending timer fires, and not before it's due by its own clock.
   claim before report<Tag>(firing, _) { (old self).owes(firing) }
   claim before report<Tag>(firing, _) {
     (old self).schedule_of(firing.timer) is some(schedule) and schedule.includes(firing.deadline)
@@ -405,9 +452,9 @@ pub fn Timers.handle_interrupt(edit self, fire: fn(Firing<Tag>)) uses Hardware {
   claim before report<Tag>(firing, _) {
     every report<Tag>(earlier, _) returned _ {
       is_in_order(
-        earlier.now - earlier.deadline,
+        (old self).lateness_of(earlier),
         earlier.timer.serial,
-        firing.now - firing.deadline,
+        (old self).lateness_of(firing),
         firing.timer.serial,
       )
     }
@@ -433,7 +480,7 @@ pub fn Timers.handle_interrupt(edit self, fire: fn(Firing<Tag>)) uses Hardware {
       earlier.now == at_start.now(earlier.clock)
         and @has_moved_past(old self, earlier)
         and not @is_due(earlier.timer, at_start)
-        and @has_none_ahead_of(earlier.now - earlier.deadline, earlier.timer.serial, at_start)
+        and @has_none_ahead_of((old self).lateness_of(earlier), earlier.timer.serial, at_start)
     }
 
     invariant every id: TimerId {
@@ -446,6 +493,8 @@ pub fn Timers.handle_interrupt(edit self, fire: fn(Firing<Tag>)) uses Hardware {
         schedule.continues(was)
       }
     }
+
+    invariant if (old self).has_no_silent_appointment() { @has_no_silent_appointment() }
 
     report(firing, fire)
     @update_clocks()  // A long run of firings could outlast a turn of the counter.
@@ -554,7 +603,7 @@ fn Timers.end_timer(edit self, clock: ClockId, slot: Slot) -> Bool {
 fn Timers.bring_appointments_back(edit self, date: Nanos) {
   claim every id: TimerId { @has_followed_date(old self, id, date) }
   claim @clocks.has_run_on_from(old @clocks)
-  claim identical(self, Timers { ..old self, clocks: @clocks, queues: @queues })
+  claim identical(self, Timers { ..old self, clocks: @clocks, queues: @queues, slots: @slots })
 
   wall = Int(ClockId.wall)
   count = @queues[wall].size
@@ -570,6 +619,10 @@ fn Timers.bring_appointments_back(edit self, date: Nanos) {
 
     Entry { deadline: due_at, slot, .. } = @queues[wall].at(position)
     :pending(timer) = @slots[slot] else panic("a queue only has pending timers")
+    prove @schedule_of(TimerId { slot, serial: timer.serial }) is some(schedule)
+      and schedule.clock == :wall
+      and schedule.due_at() == due_at >= timer.deadline
+
     if timer.period is some(period) {
       latest = latest_hold(timer.first, period, date)
       if go_back(timer.first, period, timer.deadline, date) is some(earlier) {
@@ -609,7 +662,7 @@ fn Timers.most_overdue(self, times: Clocks) -> (ClockId, Entry)? {
 
     invariant every id: TimerId {
       if @schedule_of(id) is some(schedule) and Int(schedule.clock) < done {
-        is_in_order(-best.0, best.1, times.now(schedule.clock) - schedule.deadline, id.serial)
+        is_in_order(-best.0, best.1, times.now(schedule.clock) - schedule.due_at(), id.serial)
           and (found is not none or not @is_due(id, times))
       }
     }
@@ -626,8 +679,8 @@ fn Timers.most_overdue(self, times: Clocks) -> (ClockId, Entry)? {
 fn Timers.take_due(edit self, times: Clocks) -> Firing<Tag>? {
   // A firing is for an entry of its own clock's queue, whose deadline that clock has reached.
   claim if result is some(firing) {
-    (old @queues)[Int(firing.clock)].first()?.deadline == firing.deadline
-      and firing.deadline <= firing.now
+    (old @queues)[Int(firing.clock)].first() is some(entry)
+      and firing.deadline <= entry.deadline <= firing.now
       and firing.now == times.now(firing.clock)
   }
 
@@ -635,7 +688,7 @@ fn Timers.take_due(edit self, times: Clocks) -> Firing<Tag>? {
     (old self).owes(firing)
       and @has_moved_past(old self, firing)
       and @has_same_timers_except(old self, firing.timer)
-      and (old self).has_none_ahead_of(firing.now - firing.deadline, firing.timer.serial, times)
+      and (old self).has_none_ahead_of((old self).lateness_of(firing), firing.timer.serial, times)
   } else {
     identical(self, old self) and every id: TimerId { not @is_due(id, times) }
   }

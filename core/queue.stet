@@ -13,7 +13,7 @@ import ./clocks { Nanos }
 // Says which timer an entry is for. It's below the queue's capacity.
 pub type Slot = u32
 
-// A quiet timer doesn't wake a sleeping machine.
+// `deadline` is when the timer is due. A quiet timer doesn't wake a sleeping machine.
 pub data Entry {
   deadline: Nanos,
   serial: Int,

@@ -102,6 +102,7 @@ fn Queue.summarize_from(edit self, start: Size) {
 
   var position = start
   loop {
+    // It stays on the path from the start to the root.
     invariant position <= start and is_above(position, start)
     invariant every i in 0..@size {
       if is_above(i, start) or (old self).is_summarized_at(i) {

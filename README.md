@@ -44,6 +44,7 @@ This prints `blink at 1 s`, and then the same at 2 s and 3 s. demo/main.stet goe
 | `start_at(clock, deadline, tag, period, slack, wakes)` | Starts an absolute timer and returns its id. It repeats if there's a period, and fails with `:full` if there's no room. |
 | `start_after(clock, delay, tag, period, slack, wakes)` | The same for a relative timer, which setting the date never moves. |
 | `cancel(id)` | Stops a timer, or returns false if it had already ended. |
+| `put_off(id, delay)` | Keeps a timer from being due until `delay` from now (see below), or returns false if it had already ended. |
 | `time_left(id)` | Says how long it is until a timer is due. |
 | `handle_interrupt(fire)` | Calls `fire` for each timer that's due, urgent or not, with its tag, its deadline and how many periods it `missed`. `fire` can't call the core, so have it wake a task. |
 | `set_date(date)` | Sets the wall clock, which can bring a repeating appointment back (see below). |
@@ -54,7 +55,7 @@ For a real board, provide the three operations of the `Hardware` port in hardwar
 - Return from each call of `fire` in less than a turn, for the same reason.
 - Have `power_down` return all the time that it took, even if it decides not to sleep. The counter's ticks during that call aren't counted.
 - Make one call at a time, with the alarm's interrupt masked. The core has no lock.
-- Handle the interrupt, or cancel the timer, before it can sleep while a timer is urgent. No call forces a sleep.
+- Handle the interrupt, or cancel or put off the timer, before it can sleep while a timer is urgent. No call forces a sleep.
 - Add a tick to a delay that has to be a minimum. A delay counts from the clock's reading, which moves in whole ticks, so it can end up to a tick early in real time.
 - Give an id only to the core that returned it. Nothing checks that, and on another core it can cancel an unrelated timer.
 
@@ -63,7 +64,7 @@ Any timer can be started with two options, and keeps them for life:
 - `slack` is how long it may wait after each deadline, in nanoseconds on its own clock. It's 0 unless given, and may be longer than the period.
 - `wakes: false` stops it from waking a sleeping machine. A steady timer never wakes it, whatever it's told.
 
-A timer is *due* once its clock reaches its next deadline, and *urgent* once it reaches that plus the slack, or the latest time that fits in 64 bits if that's sooner. The alarm is aimed at the first moment at which any timer is urgent, and each interrupt fires every timer that's due. So does an interrupt that only the hardware's limits asked for. In place of the two timers above:
+A timer is *due* once its clock reaches its next deadline, or the later time that it's put off until, and *urgent* once it reaches that plus the slack, or the latest time that fits in 64 bits if that's sooner. The alarm is aimed at the first moment at which any timer is urgent, and each interrupt fires every timer that's due. So does an interrupt that only the hardware's limits asked for. In place of the two timers above:
 
 ```stet
 ms = 1_000_000
@@ -77,7 +78,21 @@ Both fire in one interrupt at 250 ms, when the blink is urgent. A sleep at the s
 - **A sleep is skipped** while any timer is urgent, even one that doesn't wake the machine. A timer that's merely due doesn't keep the machine awake.
 - A wall or boot timer that doesn't wake the machine still counts time asleep. If it's urgent on waking, its interrupt comes as soon as the alarm allows.
 - A new date or a sleep uses up slack just as far as it moves the timer's clock.
-- Slack changes no deadline. The order of firings, `missed`, `time_left` and the rule below all go by deadlines, so a timer whose slack is a period or more can miss periods.
+- Slack changes no deadline. The order of firings, `missed`, `time_left` and the rules below all ignore it, so a timer whose slack is a period or more can miss periods.
+
+## Putting a timer off
+`put_off` takes the id of any pending timer, even one that's due or urgent. The *new time* is what the timer's own clock shows, plus the delay. In the first example, a key press would start the time-out over with:
+
+```stet
+is_pending = timers.put_off(time_out, 2 * second)
+```
+The timer isn't due until its clock reaches the new time, and if it wouldn't have been anyway, nothing changes. Its time left, its turn among the firings, its slack, the alarm and a sleep's limit all go by the new time. It keeps its id, tag, clock, period, options and place in ties. The call needs no room, and can be made again and again.
+
+- **A one-shot timer's deadline moves,** so it fires for the new time.
+- **A repeating timer keeps its schedule.** It's *held* until the new time, and then fires as a late one does. If its deadlines are at 10, 20, 30 and so on, and it's held until 25, it fires then for 10 with one `missed`, and next at 30.
+- **A call that goes too far fails with `:out_of_range`,** and changes nothing. That's when the new time wouldn't fit in 64 bits, or would leave a repeating appointment more than two periods to go. Those count from the date, or from its first deadline if that's later. To stop one for longer, cancel it.
+- **A new date can cut a repeating appointment's hold short,** but only if it would otherwise have more than those two periods to go. If the appointment goes back, by the rule below, the hold ends. Otherwise it lasts for the two periods.
+- An interrupt that the alarm has already raised still comes, and fires whatever else is due.
 
 ## When the date is set back
 An *appointment* is a timer that `start_at` put on the wall clock. A repeating one has *reported* a deadline once it has fired for it or counted it as missed. Whenever a date is accepted, for each pending repeating appointment:
@@ -90,12 +105,13 @@ The core can't know which date was the wrong one, so the rule has limits:
 - A timer that ended at a wrong date stays ended, and an appointment whose first deadline was worked out from a wrong date still waits for it.
 
 ## What's proved
-- **No timer fires early.** An interrupt only reports a pending timer, with the clock, deadline and tag that it was started with, and only once that clock has reached the deadline. For a delay on the wall clock, that's the boot clock. A timer that's canceled or has ended never comes back.
-- **A repeating timer never drifts.** Every call leaves its period and options alone, and its deadline a whole number of periods after the first, so it only fires for deadlines of its original schedule. No call but `set_date` makes a deadline earlier. `missed` is exactly the number of its later deadlines that have passed, and the deadline that it keeps is the one after those. It only ends if it's canceled, or if that deadline wouldn't fit in 64 bits.
+- **No timer fires early.** An interrupt only reports a pending timer, with the clock and tag that it was started with and the deadline that it's waiting for, and only once that clock has reached both the deadline and any time that it's held until. For a delay on the wall clock, that's the boot clock. A timer that's canceled or has ended never comes back.
+- **A repeating timer never drifts.** Every call leaves its period and options alone, and its deadline a whole number of periods after the first, so it only fires for deadlines of its original schedule. No call but `set_date` makes a deadline earlier, or a timer due sooner. `missed` is exactly the number of its later deadlines that have passed, and the deadline that it keeps is the one after those. It only ends if it's canceled, or if that deadline wouldn't fit in 64 bits.
 - **Setting the date leaves relative timers alone.** It changes no deadline but a repeating appointment's, and no clock but the wall clock, which a relative timer is never on. So a relative timer has as long to go as it had, and a one-shot appointment has as long as its deadline is after the new date, each less the time that the calls took. Whatever the new date, a sleep that follows is counted if it ends within 50 years of boot.
-- **A wrong date can't silence a repeating appointment.** While the wall clock is at or past its first deadline, it never has more than two periods to go, whatever calls came before. An accepted date moves just the appointments that the rule above names, to just the deadline that it gives, and a refused date moves none. The claims take "reported" to mean any deadline of the schedule before the next one.
+- **A wrong date can't silence a repeating appointment.** While the wall clock is at or past its first deadline, it never has more than two periods to go, whatever calls came before, `put_off` among them. An accepted date moves just the appointments and cuts just the holds that the rules above name, to just the times that they give, and a refused date changes none. The claims take "reported" to mean any deadline of the schedule before the next one.
 - **No timer is lost.** A start keeps the deadline or delay, period, tag and options that it's given, and is only refused if the core is full or the deadline wouldn't fit. A start or a cancel leaves every other timer alone. An interrupt fires each timer, urgent or not, that was due at the last reading of the counter before the call, once, and the most overdue first.
-- **The alarm is always set in time.** After each call, it's been set for no later than the first tick at which a timer is urgent, or else for within its minimum delay, and for within half a turn of a counter that has under 64 bits. That leaves out a timer that's more than 2^64 ticks from boot. While a timer is urgent, as of the last reading of the counter, no call puts the alarm off before its interrupt is handled. Each delay is within the hardware's limits.
+- **Putting a timer off never makes it due sooner, never loses it, and changes no other timer.** It's then due at just the new time, or when it was if that's later, and keeps its id, clock, tag, period and options, and its deadlines if it repeats. The new time counts from a reading of its own clock during the call. The call takes no room, returns false just if the timer has ended, and is refused in just the two cases above. A call that returns false or is refused changes no timer and leaves the alarm alone.
+- **The alarm is always set in time.** After each call, it's been set for no later than the first tick at which a timer is urgent, or else for within its minimum delay, and for within half a turn of a counter that has under 64 bits. That leaves out a timer that's more than 2^64 ticks from boot. While a timer is urgent, as of the last reading of the counter, no call puts the alarm off before its interrupt is handled, unless it puts off that very timer. Each delay is within the hardware's limits.
 - **The alarm wastes no slack.** It's never set for a tick at which no timer is urgent yet, unless none is urgent within the hardware's longest delay, or within half a turn of the counter if that's shorter. No call leaves it aimed at such a tick, unless that tick has already come.
 - **The clocks neither gain nor lose.** On the simulated board, at any tick rate and counter width, `now` gives the exact length of the ticks that have passed, rounded down to a nanosecond, if it's called within each turn of the counter. Only a new date or a sleep moves one clock against another, and a sleep adds its length to the wall and boot clocks alone.
 - **A sleep isn't allowed to outlast the slack of a timer that wakes the machine,** counting from the last reading of the counter before the call. It only has a limit if there's such a timer, and the limit falls short of that timer's becoming urgent by at most the time that the call was awake. It's skipped if a timer was urgent at that reading, and it's only skipped if one is urgent.
@@ -108,16 +124,17 @@ The proofs are about calls that return, and don't rule out a panic. They're chec
 - That `handle_interrupt`, `sleep` and `time_left` go by a fresh reading of the counter, and that whatever the counter did during a sleep is ignored.
 - That `set_date` reads the counter at each appointment, and that the wall clock counts all the time that this takes, so that a long call loses no time.
 - That `sleep` never calls `power_down` but through `suspend`, and so never while a timer is urgent.
+- That `put_off` replaces an alarm that's about to ring, if no timer is urgent any more.
 - That a wait which is too long for one alarm takes as few as it can.
 - That `report` and `suspend` pass on just what they're given, and that a timer still fires if it falls due while the alarm is being set.
-- That canceling takes logarithmic time. A test checks that it moves at most one entry for each level of the heap. A script times it among 1,024 timers and among 524,288, and fails if it's 25 times slower. Another does the same for starting, canceling and firing among timers with slack.
+- That canceling and putting off take logarithmic time. A test checks that a cancel moves at most one entry for each level of the heap. A script times it among 1,024 timers and among 524,288, and fails if it's 25 times slower. Another does the same for starting, putting off, canceling and firing among timers with slack.
 
-Random histories of starts, cancels, date changes, sleeps, and late or unprompted interrupts, with and without the two options, are compared, tick by tick, with a plain model on six chosen boards and on random ones, both at boot and decades later. The model keeps its own record of the deadlines that were reported. Other tests try periods, missed counts and waits of every size, and an idle counter of every width. A script runs a million timers through a 16-bit alarm, brings a million appointments back from a wrong date, and sleeps through a million timers with slack.
+Random histories of starts, cancels, put-offs, date changes, sleeps, and late or unprompted interrupts, with and without the two options, are compared, tick by tick, with a plain model on six chosen boards and on random ones, both at boot and decades later. The model keeps its own record of the deadlines that were reported. Other tests try periods, missed counts and waits of every size, and an idle counter of every width. A script runs a million timers through a 16-bit alarm, brings a million appointments back from a wrong date, sleeps through a million timers with slack, and puts a million off three times each.
 
-At run time, a guard panics on a negative time or slack, a period below 1 ns or `Limits` that can't work, and when a clock or the count of ticks overflows, as the wall clock does in 2262.
+At run time, a guard panics on a negative time, delay or slack, a period below 1 ns or `Limits` that can't work, and when a clock or the count of ticks overflows, as the wall clock does in 2262.
 
 ## Speed
-These are nanoseconds for each timer on a Xeon, from bench/main.stet. They include the simulated board, and firing includes its interrupt. The figures in brackets are with a slack added to each of its timers. Reading a clock takes 4 ns, and each unit of capacity takes about 190 bytes.
+These are nanoseconds for each timer on a Xeon, from bench/main.stet. They include the simulated board, and firing includes its interrupt. The figures in brackets are with a slack added to each of its timers. Reading a clock takes 4 ns, and each unit of capacity takes about 200 bytes.
 
 | Timers | Start | Cancel | Fire |
 |-:|-:|-:|-:|
@@ -125,6 +142,8 @@ These are nanoseconds for each timer on a Xeon, from bench/main.stet. They inclu
 | 1,000 | 25 (55) | 20 (105) | 90 (165) |
 | 1,000,000 | 80 (150) | 110 (540) | 490 (800) |
 
-Once a clock has had a timer with either option, each start, cancel and firing on that clock also walks up its heap, which takes logarithmic time.
+Putting off a timer that has neither option takes about 45 ns among 10 or 1,000 timers, and 250 ns among a million.
+
+Once a clock has had a timer with either option, each start, put-off, cancel and firing on that clock also walks up its heap, which takes logarithmic time.
 
 `set_date` visits each appointment, and reads the counter once for each. With a million, that takes about 20 ms, or 100 ms if they all go back, and 300 ms if those have slack. A timer that falls due meanwhile waits for the call to return.

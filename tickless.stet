@@ -199,7 +199,7 @@ pub fn Timers.now(edit self, clock: ClockId) -> Nanos uses Hardware {
   @clocks.now(clock)
 }
 
-// Sets the wall clock. Timers whose deadlines it passes fire at the next interrupt.
+// Sets the wall clock. Timers that this makes due fire at the next interrupt.
 //
 // A repeating appointment goes back if it has reported the deadline before its next one, and that's
 // more than a period after the new date. It then waits for the earliest deadline of its schedule

@@ -105,25 +105,29 @@ The core can't know which date was the wrong one, so the rule has limits:
 - A timer that ended at a wrong date stays ended, and an appointment whose first deadline was worked out from a wrong date still waits for it.
 
 ## What's proved
-- **No timer fires early.** An interrupt only reports a pending timer, with the clock and tag that it was started with and the deadline that it's waiting for, and only once that clock has reached both the deadline and any time that it's held until. For a delay on the wall clock, that's the boot clock. A timer that's canceled or has ended never comes back.
-- **A repeating timer never drifts.** Every call leaves its period and options alone, and its deadline a whole number of periods after the first, so it only fires for deadlines of its original schedule. No call but `set_date` makes a deadline earlier, or a timer due sooner. `missed` is exactly the number of its later deadlines that have passed, and the deadline that it keeps is the one after those. It only ends if it's canceled, or if that deadline wouldn't fit in 64 bits.
-- **Setting the date leaves relative timers alone.** It changes no deadline but a repeating appointment's, and no clock but the wall clock, which a relative timer is never on. So a relative timer has as long to go as it had, and a one-shot appointment has as long as its deadline is after the new date, each less the time that the calls took. Whatever the new date, a sleep that follows is counted if it ends within 50 years of boot.
-- **A wrong date can't silence a repeating appointment.** While the wall clock is at or past its first deadline, it never has more than two periods to go, whatever calls came before, `put_off` among them. An accepted date moves just the appointments and cuts just the holds that the rules above name, to just the times that they give, and a refused date changes none. The claims take "reported" to mean any deadline of the schedule before the next one.
-- **No timer is lost.** A start keeps the deadline or delay, period, tag and options that it's given, and is only refused if the core is full or the deadline wouldn't fit. A start or a cancel leaves every other timer alone. An interrupt fires each timer, urgent or not, that was due at the last reading of the counter before the call, once, and the most overdue first.
-- **Putting a timer off never makes it due sooner, never loses it, and changes no other timer.** It's then due at just the new time, or when it was if that's later, and keeps its id, clock, tag, period and options, and its deadlines if it repeats. The new time counts from a reading of its own clock during the call. The call takes no room, returns false just if the timer has ended, and is refused in just the two cases above. A call that returns false or is refused changes no timer and leaves the alarm alone.
-- **The alarm is always set in time.** After each call, it's been set for no later than the first tick at which a timer is urgent, or else for within its minimum delay, and for within half a turn of a counter that has under 64 bits. That leaves out a timer that's more than 2^64 ticks from boot. While a timer is urgent, as of the last reading of the counter, no call puts the alarm off before its interrupt is handled, unless it puts off that very timer. Each delay is within the hardware's limits.
-- **The alarm wastes no slack.** It's never set for a tick at which no timer is urgent yet, unless none is urgent within the hardware's longest delay, or within half a turn of the counter if that's shorter. No call leaves it aimed at such a tick, unless that tick has already come.
-- **The clocks neither gain nor lose.** On the simulated board, at any tick rate and counter width, `now` gives the exact length of the ticks that have passed, rounded down to a nanosecond, if it's called within each turn of the counter. Only a new date or a sleep moves one clock against another, and a sleep adds its length to the wall and boot clocks alone.
-- **A sleep isn't allowed to outlast the slack of a timer that wakes the machine,** counting from the last reading of the counter before the call. It only has a limit if there's such a timer, and the limit falls short of that timer's becoming urgent by at most the time that the call was awake. It's skipped if a timer was urgent at that reading, and it's only skipped if one is urgent.
+These rules go by the core's clocks, as of its last reading of the counter. A reading can be old, and for the alarm, an interrupt, a sleep and `time_left`, it's only tested that the core takes a fresh one. The proofs don't count the time that your driver takes, so a slow driver makes the alarm that much later.
+
+- **No timer fires early.** An interrupt only reports a pending timer, once its clock has reached its deadline and any time that it's put off until. The firing has that timer's clock, tag and deadline. A timer that's canceled or has ended never comes back.
+- **No timer is lost.** A start keeps the deadline or delay, period, tag and options that it's given. It's only refused if the core is full or the deadline wouldn't fit. A start or a cancel leaves every other timer alone. An interrupt fires each timer that's due, urgent or not, once, and the most overdue first.
+- **A repeating timer never drifts.** It keeps its period and options, and only fires for deadlines of its original schedule. `missed` is exactly the number of later deadlines that have passed, and it then waits for the one after those. It only ends if it's canceled, or if that deadline wouldn't fit in 64 bits.
+- **Setting the date leaves relative timers alone.** It changes no clock but the wall clock, and a relative timer is never on that: a delay on the wall clock runs on the boot clock. It changes no timer but a repeating appointment, and just as the two sections above say. A refused date changes none. No other call makes a deadline earlier, or a timer due sooner.
+- **A wrong date can't silence a repeating appointment that has begun.** While the wall clock is at or past its first deadline, it's always due within two periods, whatever calls came before. Its slack comes on top of that.
+- **Putting a timer off never makes it due sooner, never loses it, and changes no other timer.** It's then due at the new time, or when it was before if that's later. It keeps its id, clock, tag, period and options, and its deadlines if it repeats. The call takes no room, and returns false only for a timer that has ended. It's refused just when it goes too far, as "Putting a timer off" says. If it returns false or is refused, no timer changes and nor does the alarm.
+- **The alarm is always set in time.** After each call, it's set for no later than the first tick at which a timer is urgent, or else for within its minimum delay. A timer that's more than 2^64 ticks from boot needs no alarm. Once a timer is urgent, no call delays its interrupt, unless that call cancels it or makes it wait again, by a put-off or a new date.
+- **The alarm suits the hardware.** Each delay is within its limits. If the counter has under 64 bits, the alarm is always set to ring within half a turn.
+- **The alarm wastes no slack.** It's never set for a tick at which no timer is urgent, unless none will be within the hardware's longest delay, or half a turn of the counter if that's shorter. No call leaves it set for such a tick, unless that tick has already come.
+- **Reading the clocks neither gains nor loses time.** At any tick rate and counter width, `now` gives the exact length of the ticks that have passed, rounded down to a nanosecond, if it's called within each turn of the counter. That's proved for a core on the simulated board that's only asked the time. That the other calls lose no ticks is only tested, and **`sleep` does lose those that a slow driver takes** just before and after `power_down` (see REVIEWS.md).
+- **Only a new date or a sleep moves one clock against another.** A sleep adds the time that `power_down` returns to the wall and boot clocks alone. Whatever the date has been set to, the sleep that follows is counted if it ends within 50 years of boot.
+- **A sleep's limit ends when the first timer that wakes the machine is urgent,** or sooner by at most the time that the call was awake. There's a limit just when there's such a timer, and keeping to it is up to `power_down`. A sleep is skipped if a timer is urgent, and only then.
 
 The claims are in tickless.stet, in the words that terms.stet defines, and those about several calls are in proved.stet. They rest on the proofs in core/, of the heap and its first urgent timer, the alarm and the arithmetic.
 
 The proofs are about calls that return, and don't rule out a panic. They're checked with `Int` tags, and suppose that your closures leave the `Hardware` port alone. They end at the two one-line functions that call your closures, `report` and `suspend`, and at the delay that your driver is given. The compiler also checks that no call but `new` allocates, unless your driver or closure does.
 
 ## What's only tested
-- That `handle_interrupt`, `sleep` and `time_left` go by a fresh reading of the counter, and that whatever the counter did during a sleep is ignored.
+- That whatever the counter did during a sleep is ignored.
 - That `set_date` reads the counter at each appointment, and that the wall clock counts all the time that this takes, so that a long call loses no time.
-- That `sleep` never calls `power_down` but through `suspend`, and so never while a timer is urgent.
+- That `fire` and `power_down` are only called through `report` and `suspend`. The rules about firings and sleeps depend on that.
 - That `put_off` replaces an alarm that's about to ring, if no timer is urgent any more.
 - That a wait which is too long for one alarm takes as few as it can.
 - That `report` and `suspend` pass on just what they're given, and that a timer still fires if it falls due while the alarm is being set.

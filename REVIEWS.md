@@ -1,5 +1,26 @@
 # Reviews
 
+## 2027-01-07, at 84c562e
+No new bug. The one in the review below is still there: with its driver and no timers, 1,000 empty sleeps left the boot clock at 2.002 s after 4.002 s awake.
+
+### For the owner to decide
+README.md or NOTES.md names each of these, each was seen, and the review below doesn't list them.
+- **A date that's a day ahead for a minute silences tomorrow's alarm.** A daily appointment rings at 07:00. At 08:00 the date is set a day ahead, so it fires at once, and a minute later the date is corrected. It doesn't ring the next morning, and the morning after that it reports none missed.
+- **A date that drops to 1970 for a moment rings a false alarm.** A daily appointment at 07:00 has fired for each of 30 days. At midnight the date is set to 0 and straight back, with no interrupt in between. It fires at once, for its very first deadline and with 29 `missed`, though it had missed none.
+- **A wrong date can use up an appointment, or strand one.** A one-shot appointment five days off fires when the date is set a year ahead, and is gone once that's corrected. A daily one that's started for 07:00 on the wrong date is then silent for 365 days.
+- **A slack of one period halves a repeating timer's rate.** Alone on a 64-bit board, an hourly timer with an hour's slack fires at 2, 4 and 6 hours, with one `missed` each time.
+- **`wakes: true` on a steady timer is accepted and ignored.** With only such a timer, 1 s off, a sleep is given no limit.
+- **A delay can be almost a whole tick short.** On a 100 Hz counter, a 10 ms delay that was started 9 ms into a tick fired 1 ms later.
+- **A negative delay panics.** `start_after(:boot, deadline - timers.now(:boot), …)` stops the program if the deadline passed a tick ago, where `start_at` would just fire. So does `put_off` with a delay of -1, even for a timer that has ended.
+
+### What else was tried
+- 40,000 random histories, of 150 steps each, against a separate model in Python with unlimited integers. They had rates from 1 to 2^64 - 1 ticks a second, counters of 1 to 64 bits, capacities from 0, and times, periods and slacks up to the largest that fits. Interrupts were up to half a turn late, and half of the drivers took back a pending interrupt when the alarm was set or stopped. Every answer, refusal, sleep limit and firing matched, no alarm was late or outside its limits, and nothing panicked.
+- Tags of other types: `()`, a float, a ranged Int, a Bool, an optional, a tuple, a 4 KB array and a variant that holds a `TimerId`. Each came back as it was given.
+- A day of light sleeps on README.md's board, in which the counter keeps running and `power_down` uses the core's own alarm to wake. A 100 ms timer fired 864,000 times, with none missed and none more than a tick late.
+- `stet release` of the package, and of programs that add it with those tags and with that `power_down`. All passed.
+- A million timers started, put off, and canceled or fired in a user's `--dev` build, which took 1.2 s, and 100,000 in a user's test.
+- README.md's example of slack, and the benchmark, whose times were no worse than README.md's.
+
 ## 2027-01-07, at 3bfd9c8
 One bug, which needs a driver that takes time. Nothing was found on the plain simulated board.
 

@@ -1,7 +1,7 @@
 // Runs a core on a board whose alarm rings just when it's asked to.
 
 import tickless { Nanos, Timers }
-import tickless/hardware { Limits }
+import tickless/hardware { Hardware, Limits, Ticks }
 import tickless/simulator { Simulation }
 
 pub const second = 1_000_000_000
@@ -13,6 +13,26 @@ pub const limits = Limits {
   counter_bits: 64,
   min_delay: 0,
   max_delay: 365 * 86_400_000,
+}
+
+// Goes in front of a board. Each operation spends its ticks first, and then acts.
+pub data SlowDriver { read_time: Ticks = 0, set_time: Ticks = 0, stop_time: Ticks = 0 }
+
+pub SlowDriver is Hardware {
+  fn read_counter(self) -> u64 {
+    Simulation.stay_busy(@read_time)
+    Hardware.read_counter()
+  }
+
+  fn set_alarm(self, delay: Ticks) {
+    Simulation.stay_busy(@set_time)
+    Hardware.set_alarm(delay)
+  }
+
+  fn stop_alarm(self) {
+    Simulation.stay_busy(@stop_time)
+    Hardware.stop_alarm()
+  }
 }
 
 // The tag, the deadline and the missed periods of a firing.

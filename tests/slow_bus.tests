@@ -3,29 +3,18 @@
 import tickless { Timers }
 import tickless/hardware { Hardware, Limits, Ticks }
 import tickless/simulator { Board, Simulation }
+import ./helpers { SlowDriver }
 
 const limits = Limits { ticks_per_second: 1000, counter_bits: 8, min_delay: 2, max_delay: 50 }
 const ms = 1_000_000
 
-// Each access to the hardware takes this many ticks.
-type SlowBus { access_time: Ticks }
-
-SlowBus is Hardware {
-  fn read_counter(self) -> u64 {
-    Simulation.stay_busy(@access_time)
-    Hardware.read_counter()
-  }
-
-  fn set_alarm(self, delay: Ticks) {
-    Simulation.stay_busy(@access_time)
-    Hardware.set_alarm(delay)
-  }
-
-  forward stop_alarm
+// Reading the counter and setting the alarm each take this many ticks.
+fn slow_bus(access_time: Ticks) -> SlowDriver {
+  SlowDriver { read_time: access_time, set_time: access_time }
 }
 
 test "a timer that falls due while the alarm is being set still fires" (deadlines: [u8; 6]) {
-  with Hardware, Simulation = Board.new(limits), Hardware = SlowBus { access_time: each(1, 3) } {
+  with Hardware, Simulation = Board.new(limits), Hardware = slow_bus(each(1, 3)) {
     var timers = Timers<u8>.new(limits, 6), fired = List<u8>()
     for deadline in deadlines { _ = timers.start_at(:steady, Int(deadline) * ms, deadline) }
     while Simulation.elapsed() < 400 {
@@ -43,7 +32,7 @@ test "a timer that falls due while the alarm is being set still fires" (deadline
 test "an interrupt may be late by under half a turn, less the time that the driver takes" {
   access_time: Ticks = each(0, 1, 3)
   long_alarm = Limits { ..limits, max_delay: 255 }
-  with Hardware, Simulation = Board.new(long_alarm), Hardware = SlowBus { access_time } {
+  with Hardware, Simulation = Board.new(long_alarm), Hardware = slow_bus(access_time) {
     var timers = Timers<u8>.new(long_alarm, 0)
     expect Simulation.wait_for_interrupt(long_alarm.max_delay)
     Simulation.stay_busy(127 - 2 * access_time)
@@ -59,7 +48,7 @@ test "an interrupt may be late by under half a turn, less the time that the driv
 // read often enough.
 test "setting the date loses no time, though its appointments outlast turns of the counter" {
   count = 600
-  with Hardware, Simulation = Board.new(limits), Hardware = SlowBus { access_time: 1 } {
+  with Hardware, Simulation = Board.new(limits), Hardware = slow_bus(1) {
     var timers = Timers<Int>.new(limits, count), fired = List<(Int, Int)>()
     for tag in 0..count { _ = timers.start_at(:wall, 0, tag, period: 100 * ms) }
     timers.set_date(1_000_000 * ms)

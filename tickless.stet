@@ -558,6 +558,35 @@ pub fn Timers.sleep(edit self, power_down: fn(Nanos?) -> Nanos) fails Refusal us
     }
   }
 
+  // It goes by each reading that it takes, so its limit and its staying awake allow for the time
+  // that the driver has taken.
+  claim before suspend(longest, _) {
+    has_counted_the_driver()
+      and every Clocks.update(times, _) returned _ {
+        every id: TimerId {
+          if (old self).schedule_of(id) is some(schedule) {
+            schedule.wait(times) > 0
+              and if schedule.wakes_machine() {
+                longest is some(limit) and limit <= schedule.wait(times)
+              }
+          }
+        }
+      }
+  }
+
+  // The only ticks that it skips are between the readings on either side of `power_down`, and it
+  // asks nothing else of the driver between those.
+  claim Clocks.restart_from.calls.size <= 1
+  claim before Clocks.restart_from(_, reading) {
+    has_counted_the_driver()
+      and Hardware.read_counter.calls.size == Clocks.update.calls.size + 1
+      and last Hardware.read_counter returned reading
+      and suspend called
+      and after suspend(_, _) returned _ {
+        Hardware.read_counter called and Clocks.update never called
+      }
+  }
+
   // The alarm may have been lost, so it has to be set afresh.
   claim after suspend(_, _) returned _ { @alarm.rings_at is none or Hardware.set_alarm called }
 
@@ -580,6 +609,13 @@ fn suspend(longest: Nanos?, power_down: fn(Nanos?) -> Nanos) -> Nanos { power_do
 
 spec fn has_fired<Tag: Plain>(id: TimerId) -> Bool {
   any report<Tag>(firing, _) returned _ { firing.timer == id }
+}
+
+// Whether the clocks have been brought up to date since the alarm was last set or stopped.
+spec fn has_counted_the_driver() -> Bool {
+  Timers.update_clocks called
+    and (after Hardware.set_alarm(_) returned _ { Timers.update_clocks called })
+    and after Hardware.stop_alarm() returned _ { Timers.update_clocks called }
 }
 
 fn Timers.update_clocks(edit self) { @clocks.update(Hardware.read_counter()) }

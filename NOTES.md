@@ -9,13 +9,13 @@
 2. My timer is never forgotten. It's *due* once its clock reaches its next deadline, or the later time that it's put off until, and *urgent* once its slack has run out after that. While the machine is awake, the alarm rings within its minimum delay of the timer's becoming urgent, and no interrupt leaves it behind if it was due when that began. Once I cancel it, it never fires.
 3. Setting the date moves my wall-clock appointments, and leaves my relative sleeps alone.
 4. My repeating timer never drifts from its original schedule, and tells me exactly how many periods I missed.
-5. The clocks neither gain nor lose time, however often the counter wraps. Time asleep counts on the wall and sleep-counting clocks, and not on the steady one.
+5. The clocks neither gain nor lose time, however often the counter wraps. However slow my driver is, every tick awake is counted, but for those between the two readings around powering down. The kernel reports that span as time asleep, which counts on the wall and sleep-counting clocks, and not on the steady one.
 6. The alarm is never given a delay that the hardware can't take.
 7. Starting, canceling, putting off and each firing take logarithmic time, whatever the slacks, and only making the core allocates.
 8. While the wall clock is at or past its first deadline, my repeating appointment never has more than two periods to go, whatever dates were set before.
 9. My repeating timer only ever fires for deadlines of its original schedule, and for none before its clock reaches it.
 10. Setting the date never moves my relative timer or my one-shot appointment's deadline. It never has a deadline reported again, unless the appointment went back by README.md's rule under "When the date is set back".
-11. No sleep is allowed to outlast the slack of my timer, if it wakes the machine.
+11. No sleep is allowed to outlast the slack of my timer, if it wakes the machine. Its limit allows for the time that the driver takes to stop the alarm.
 12. No slack is wasted. The alarm is never set to ring before some timer is urgent, unless the hardware can't wait that long, and a sleep's limit never ends before some timer that wakes the machine is urgent.
 13. Putting my timer off never makes it due sooner, never loses it, and changes no other timer.
 
@@ -33,7 +33,7 @@
 - If the time at which a timer is due plus its slack wouldn't fit in 64 bits, the timer is urgent at the latest time that does.
 - The reported deadline, the missed count, the next deadline and the rule for going back all go by deadlines. The order of firings and the time left go by when a timer is due. None of them goes by slack.
 - The caller says how long the machine slept, since a narrow counter can't.
-- A sleep is skipped while any timer is urgent, even one that doesn't wake the machine, and only then. No call forces one.
+- A sleep is skipped while any timer is urgent, even one that doesn't wake the machine or that became urgent while the alarm was being stopped, and only then. No call forces one.
 - A delay can end up to a tick early in real time, so whoever needs a minimum adds a tick.
 - An id is only for the core that returned it.
 - With no timers, the alarm is off if the counter has 64 bits. Otherwise it keeps ringing at its longest delay, or each half turn of the counter if that's shorter.

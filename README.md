@@ -48,12 +48,12 @@ This prints `blink at 1 s`, and then the same at 2 s and 3 s. demo/main.stet goe
 | `time_left(id)` | Says how long it is until a timer is due. |
 | `handle_interrupt(fire)` | Calls `fire` for each timer that's due, urgent or not, with its tag, its deadline and how many periods it `missed`. `fire` can't call the core, so have it wake a task. |
 | `set_date(date)` | Sets the wall clock, which can bring a repeating appointment back (see below). |
-| `sleep(power_down)` | Tells `power_down` how long the machine may sleep, and counts the time that it says it slept. While a timer is urgent, it returns without calling `power_down`. |
+| `sleep(power_down)` | Tells `power_down` how long the machine may sleep, and counts the time that it says it slept. If a timer is urgent, it returns without calling `power_down`. |
 
 For a real board, provide the three operations of the `Hardware` port in hardware.stet. The kernel has to:
 - Call `handle_interrupt` after each alarm, in less than half a turn of the counter. The time that it takes to set the alarm and read the counter comes out of that half. If the alarm rings during `set_date`, count from its return. A whole turn between two readings can't be noticed, and the clocks would lose it.
-- Return from each call of `fire` in less than a turn, for the same reason.
-- Have `power_down` return all the time that it took, even if it decides not to sleep. The counter's ticks during that call aren't counted.
+- Return from each call of `fire` in less than a turn, for the same reason. Stopping the alarm and then reading the counter has to take less than a turn too.
+- Have `power_down` return all the time that it took, even if it decides not to sleep. **If the counter is slow to read, add the time of one reading,** and leave room for that within the sleep's limit. The core can't see the ticks between its last reading before `power_down` and its first after, so that whole span is the sleep, and the steady clock doesn't count it. The core asks nothing else of the driver between the two, and the time that it takes to stop or set the alarm counts as time awake, on all three clocks.
 - Make one call at a time, with the alarm's interrupt masked. The core has no lock.
 - Handle the interrupt, or cancel or put off the timer, before it can sleep while a timer is urgent. No call forces a sleep.
 - Add a tick to a delay that has to be a minimum. A delay counts from the clock's reading, which moves in whole ticks, so it can end up to a tick early in real time.
@@ -74,8 +74,8 @@ _ = timers.start_after(:boot, 200 * ms, :time_out, slack: second)
 Both fire in one interrupt at 250 ms, when the blink is urgent. A sleep at the start would be given a limit of 1.2 s, since only the time-out wakes the machine.
 
 - **A kernel that's awake anyway can collect the due timers** by calling `handle_interrupt`, although no alarm rang. Doing that just before a sleep can save a wake-up.
-- **A sleep's limit** is the time until the first timer that wakes the machine is urgent, or none if there's no such timer. A huge slack gives a huge limit, so treat it as the most that you may sleep.
-- **A sleep is skipped** while any timer is urgent, even one that doesn't wake the machine. A timer that's merely due doesn't keep the machine awake.
+- **A sleep's limit** is the time until the first timer that wakes the machine is urgent, or none if there's no such timer. It counts from after the alarm has been stopped. A huge slack gives a huge limit, so treat it as the most that you may sleep.
+- **A sleep is skipped** while any timer is urgent, even one that doesn't wake the machine. So is one in which a timer becomes urgent while the alarm is being stopped, and its interrupt then comes as soon as the alarm allows. A timer that's merely due doesn't keep the machine awake.
 - A wall or boot timer that doesn't wake the machine still counts time asleep. If it's urgent on waking, its interrupt comes as soon as the alarm allows.
 - A new date or a sleep uses up slack just as far as it moves the timer's clock.
 - Slack changes no deadline. The order of firings, `missed`, `time_left` and the rules below all ignore it, so a timer whose slack is a period or more can miss periods.
@@ -105,7 +105,7 @@ The core can't know which date was the wrong one, so the rule has limits:
 - A timer that ended at a wrong date stays ended, and an appointment whose first deadline was worked out from a wrong date still waits for it.
 
 ## What's proved
-These rules go by the core's clocks, as of its last reading of the counter. A reading can be old, and for the alarm, an interrupt, a sleep and `time_left`, it's only tested that the core takes a fresh one. The proofs don't count the time that your driver takes, so a slow driver makes the alarm that much later.
+These rules go by the core's clocks, as of its last reading of the counter. A reading can be old, and for the alarm, an interrupt and `time_left`, it's only tested that the core takes a fresh one. The proofs don't count the time that your driver takes, so a slow driver makes the alarm that much later.
 
 - **No timer fires early.** An interrupt only reports a pending timer, once its clock has reached its deadline and any time that it's put off until. The firing has that timer's clock, tag and deadline. A timer that's canceled or has ended never comes back.
 - **No timer is lost.** A start keeps the deadline or delay, period, tag and options that it's given. It's only refused if the core is full or the deadline wouldn't fit. A start or a cancel leaves every other timer alone. An interrupt fires each timer that's due, urgent or not, once, and the most overdue first.
@@ -116,9 +116,10 @@ These rules go by the core's clocks, as of its last reading of the counter. A re
 - **The alarm is always set in time.** After each call, it's set for no later than the first tick at which a timer is urgent, or else for within its minimum delay. A timer that's more than 2^64 ticks from boot needs no alarm. Once a timer is urgent, no call delays its interrupt, unless that call cancels it or makes it wait again, by a put-off or a new date.
 - **The alarm suits the hardware.** Each delay is within its limits. If the counter has under 64 bits, the alarm is always set to ring within half a turn.
 - **The alarm wastes no slack.** It's never set for a tick at which no timer is urgent, unless none will be within the hardware's longest delay, or half a turn of the counter if that's shorter. No call leaves it set for such a tick, unless that tick has already come.
-- **Reading the clocks neither gains nor loses time.** At any tick rate and counter width, `now` gives the exact length of the ticks that have passed, rounded down to a nanosecond, if it's called within each turn of the counter. That's proved for a core on the simulated board that's only asked the time. That the other calls lose no ticks is only tested, and **`sleep` does lose those that a slow driver takes** just before and after `power_down` (see REVIEWS.md).
+- **Reading the clocks neither gains nor loses time.** At any tick rate and counter width, `now` gives the exact length of the ticks that have passed, rounded down to a nanosecond, if it's called within each turn of the counter. That's proved for a core on the simulated board that's only asked the time. That the other calls read the counter often enough is only tested.
+- **Only a sleep skips any ticks,** and only those between the readings on either side of `power_down`. The core neither sets nor stops the alarm between those.
 - **Only a new date or a sleep moves one clock against another.** A sleep adds the time that `power_down` returns to the wall and boot clocks alone. Whatever the date has been set to, the sleep that follows is counted if it ends within 50 years of boot.
-- **A sleep's limit ends when the first timer that wakes the machine is urgent,** or sooner by at most the time that the call was awake. There's a limit just when there's such a timer, and keeping to it is up to `power_down`. A sleep is skipped if a timer is urgent, and only then.
+- **A sleep's limit ends when the first timer that wakes the machine is urgent,** or sooner by at most the time that the call was awake. There's a limit just when there's such a timer, and keeping to it is up to `power_down`. A sleep is skipped if a timer is urgent, and only then. Both go by a reading that's taken after the alarm has been stopped.
 
 The claims are in tickless.stet, in the words that terms.stet defines, and those about several calls are in proved.stet. They rest on the proofs in core/, of the heap and its first urgent timer, the alarm and the arithmetic.
 
@@ -133,7 +134,7 @@ The proofs are about calls that return, and don't rule out a panic. They're chec
 - That `report` and `suspend` pass on just what they're given, and that a timer still fires if it falls due while the alarm is being set.
 - That canceling and putting off take logarithmic time. A test checks that a cancel moves at most one entry for each level of the heap. A script times it among 1,024 timers and among 524,288, and fails if it's 25 times slower. Another does the same for starting, putting off, canceling and firing among timers with slack.
 
-Random histories of starts, cancels, put-offs, date changes, sleeps, and late or unprompted interrupts, with and without the two options, are compared, tick by tick, with a plain model on six chosen boards and on random ones, both at boot and decades later. The model keeps its own record of the deadlines that were reported. Other tests try periods, missed counts and waits of every size, and an idle counter of every width. A script runs a million timers through a 16-bit alarm, brings a million appointments back from a wrong date, sleeps through a million timers with slack, and puts a million off three times each.
+Random histories of starts, cancels, put-offs, date changes, sleeps, and late or unprompted interrupts, with and without the two options, are compared, tick by tick, with a plain model on six chosen boards and on random ones, both at boot and decades later. The model keeps its own record of the deadlines that were reported. Other histories run on drivers that take up to 30 ticks for each operation, and compare the clocks and each sleep's limit with the board's true time. Other tests try periods, missed counts and waits of every size, and an idle counter of every width. A script runs a million timers through a 16-bit alarm, brings a million appointments back from a wrong date, sleeps through a million timers with slack, and puts a million off three times each.
 
 At run time, a guard panics on a negative time, delay or slack, a period below 1 ns or `Limits` that can't work, and when a clock or the count of ticks overflows, as the wall clock does in 2262.
 

@@ -505,13 +505,15 @@ pub fn Timers.handle_interrupt(edit self, fire: fn(Firing<Tag>)) uses Hardware {
 }
 
 // Puts the machine to sleep. `power_down` is given the time until a timer that wakes it is urgent,
-// or none if no timer needs it to wake. It returns how long it really took, once the machine is
-// awake again. Meanwhile the counter may stop, start over or wrap any number of times.
+// or none if no timer needs it to wake. Once the machine is awake again, it returns the whole time
+// from the core's last reading of the counter to its next, which is its own time and that of one
+// reading. Meanwhile the counter may stop, start over or wrap any number of times.
 //
 // If that time would take a clock into the year 2250, this fails, and runs on without counting it.
 //
-// While any timer is urgent, this returns without calling `power_down`. Sleeping loses the alarm,
-// so an idle loop could otherwise put that timer's interrupt off forever.
+// If any timer is urgent, or is by the time that the alarm has been stopped, this returns without
+// calling `power_down`. Sleeping loses the alarm, so an idle loop could otherwise put that timer's
+// interrupt off forever.
 pub fn Timers.sleep(edit self, power_down: fn(Nanos?) -> Nanos) fails Refusal uses Hardware {
   claim @has_same_timers(old self)
 
@@ -591,10 +593,19 @@ pub fn Timers.sleep(edit self, power_down: fn(Nanos?) -> Nanos) fails Refusal us
   claim after suspend(_, _) returned _ { @alarm.rings_at is none or Hardware.set_alarm called }
 
   @update_clocks()
-  if @shortest_wait(ClockId.all, :awake) == 0 { return }
+  until_urgent = @shortest_wait(ClockId.all, :awake)
+  if until_urgent == 0 { return }
+
+  // Stopping the alarm takes time, in which a timer can become urgent.
+  began = @clocks.now(:steady)
+  @alarm.stop()
+  took = @now(:steady) - began
+  if until_urgent is some(wait) and wait <= took {
+    @aim_alarm()
+    return
+  }
 
   // The steady clock stands still in sleep, so its timers don't limit it.
-  @alarm.stop()
   slept = suspend(@shortest_wait([:wall, :boot], :asleep), power_down)
 
   @clocks.restart_from(Hardware.read_counter())

@@ -3,7 +3,9 @@
 import tickless { ClockId, Nanos, Timers }
 import tickless/hardware { Hardware, Limits }
 import tickless/simulator { Board, Simulation }
-import ./helpers { SlowDriver, expect_no_sleep, limits, ms, run_until, second, sleep_for }
+import ./helpers {
+  SlowDriver, expect_no_sleep, interrupt, limits, ms, run_until, second, sleep_for,
+}
 
 // The steady, wall and boot clocks.
 fn readings(edit timers: Timers<Char>) -> List<Nanos> {
@@ -45,7 +47,22 @@ test "a sleep is skipped if a timer becomes urgent while the alarm is being stop
     _ = timers.start_at(:steady, 10 * ms, 'A')
     expect run_until(edit timers, 9, ms).is_empty()
     expect_no_sleep(edit timers)
-    expect run_until(edit timers, 100, ms) == [(11, [('A', 10, 0)])]
+    expect Simulation.wait_for_interrupt(100) and Simulation.elapsed() == 11
+    expect interrupt(edit timers, ms) == [('A', 10, 0)]
+  }
+}
+
+// The old alarm rings while it's being stopped, and some drivers take that interrupt back.
+test "a sleep that's skipped after the alarm was stopped sets it again" {
+  slow_alarm = Limits { ..limits, min_delay: 3 }
+  with Hardware, Simulation = Board.new(slow_alarm), Hardware = SlowDriver { stop_time: 2 } {
+    var timers = Timers<Char>.new(slow_alarm, 1)
+    deadline = each(10, 11)
+    _ = timers.start_at(each(ClockId.all), deadline * ms, 'A', wakes: each(false, true))
+    expect run_until(edit timers, 9, ms).is_empty()
+    expect_no_sleep(edit timers)
+    expect Simulation.wait_for_interrupt(0)
+    expect run_until(edit timers, 100, ms) == [(14, [('A', deadline, 0)])]
   }
 }
 

@@ -27,6 +27,10 @@ pub spec fn Timers.schedule_of(self, id: TimerId) -> Schedule<Tag>? {
 
 pub spec fn Schedule.due_at(self) -> Int { @deadline + @held_for }
 
+pub spec fn Schedule.time_left_at(self, now: Int) -> Int { max(@due_at() - now, 0) }
+
+pub spec fn Schedule.is_held_appointment(self) -> Bool { @clock == :wall and @held_for > 0 }
+
 pub spec fn Timers.has_same_timers(self, before: Timers<Tag>) -> Bool {
   every id: TimerId { identical(@schedule_of(id), before.schedule_of(id)) }
 }

@@ -219,6 +219,27 @@ pub fn Timers.set_date(edit self, date: Nanos) fails Refusal uses Hardware {
 
   claim @jump_since(old self, :boot) == 0
 
+  // Setting the date back never shortens the time left of an appointment that's being held.
+  claim every id: TimerId {
+    old_date = date - @jump_since(old self, :wall)
+    if succeeds and (old self).schedule_of(id) is some(was) and was.is_held_appointment() {
+      @schedule_of(id) is some(schedule)
+        and (date > old_date or schedule.time_left_at(date) >= was.time_left_at(old_date))
+    }
+  }
+
+  // Nor does it make up a wait. An appointment is held until when it was, or for no more time than
+  // it had left.
+  claim every id: TimerId {
+    old_date = date - @jump_since(old self, :wall)
+    if succeeds and @schedule_of(id) is some(schedule) and schedule.is_held_appointment() {
+      (old self).schedule_of(id) is some(was)
+        and was.is_held_appointment()
+        and (schedule.due_at() == was.due_at()
+          or schedule.time_left_at(date) <= was.time_left_at(old_date))
+    }
+  }
+
   // The steady clock only counts on, and the ticks from before this call aren't added to the date.
   claim @clocks.rate == old @clocks.rate and @clocks.now(:steady) >= (old @clocks).now(:steady)
   claim before Clocks.set_date(_, _) { Timers.update_clocks called }

@@ -118,18 +118,21 @@ fn Model.fire(edit self) -> List<Firing<Int>> {
 
 // An appointment that goes back walks its schedule again from the start.
 fn Model.set_date(edit self, date: Int) {
-  @date_change += date - @now(:wall)
+  old_date = @now(:wall)
+  @date_change += date - old_date
   for edit timer in @pending {
+    if timer.clock != :wall { continue }
     period = timer.period else continue
     previous = timer.deadline - period
-    if timer.clock == :wall and @reported.has((timer.tag, previous)) and previous > date + period {
+    if @reported.has((timer.tag, previous)) and previous > date + period {
       timer.deadline = timer.first
       while timer.deadline < date { timer.deadline += period }
-      if timer.is_silenced(date) { timer.held_until = none }
-    } else if timer.is_silenced(date) {
-      latest = max(date, timer.first) + 2 * period
-      timer.held_until = if latest > timer.deadline { latest } else { none }
     }
+
+    end = timer.held_until else continue
+    if end <= max(date, timer.first) + 2 * period { continue }
+    new_end = date + max(end - old_date, 0)
+    timer.held_until = if new_end > timer.deadline { new_end } else { none }
   }
 }
 

@@ -1,7 +1,7 @@
 # Notes
 
 ## Open questions about the spec
-- **Should putting off be exempt from rule 8?** The ticket lets any timer be put off until its new time, but rule 8 gives a repeating appointment at most two periods to go, and the ticket doesn't name that rule. So the rule wins where they clash. A call that would break it is refused with `:out_of_range`, and a date that would break it cuts the wait short, as "Other rules" says.
+- **Should putting off be exempt from rule 8?** The ticket lets any timer be put off until its new time, but rule 8 gives a repeating appointment at most two periods to go, and the ticket doesn't name that rule. So the rule wins where they clash. A call that would break it is refused with `:out_of_range`, and a date that would break it moves the hold, as "Other rules" says.
 - **Should a repeating timer that's put off start its schedule over?** The ticket has no case in which one moves. Rules 4 and 9 say no, so only its next firing waits, and that's still for the deadline that it owes.
 
 ## Rules that must always hold
@@ -18,6 +18,7 @@
 11. No sleep is allowed to outlast the slack of my timer, if it wakes the machine. Its limit allows for the time that the driver takes to stop the alarm.
 12. No slack is wasted. The alarm is never set to ring before some timer is urgent, unless the hardware can't wait that long, and a sleep's limit never ends before some timer that wakes the machine is urgent.
 13. Putting my timer off never makes it due sooner, never loses it, and changes no other timer.
+14. Setting the date back never shortens the time left of my appointment that's being held.
 
 ## Other rules
 - Timers that fire in one interrupt come most overdue first, across all clocks, counting from when each fell due. Ties go to the one that was started first.
@@ -25,7 +26,8 @@
 - A late repeating timer fires once. Its firing has the oldest deadline that it owes, and `missed` counts the later ones that have passed.
 - Putting off a one-shot timer moves its deadline to the new time. Putting off a repeating one moves no deadline: it's *held* until the new time, and then fires as a late one does.
 - A repeating appointment can't be held for more than two periods after the date, or after its first deadline if that's later. The call is refused with `:out_of_range`.
-- A new date leaves a hold alone if it's still within that limit. Otherwise an appointment that goes back loses its hold, and any other is held until the limit.
+- A new date leaves a hold alone if it ends no later than that limit, even long before the new date. Any other keeps the time that it had left, by README.md's rule under "When the date is set back".
+- A put-off that ends no later than the next deadline makes no hold, so it doesn't keep an appointment from firing sooner if that goes back.
 - A relative timer on the wall clock counts time asleep, and reports its firing on the boot clock.
 - Periods that a jump forward in the date skips are missed.
 - An appointment that's due but hasn't fired waits again if the date is set back before it fell due.

@@ -91,7 +91,7 @@ The timer isn't due until its clock reaches the new time, and if it wouldn't hav
 - **A one-shot timer's deadline moves,** so it fires for the new time.
 - **A repeating timer keeps its schedule.** It's *held* until the new time, and then fires as a late one does. If its deadlines are at 10, 20, 30 and so on, and it's held until 25, it fires then for 10 with one `missed`, and next at 30.
 - **A call that goes too far fails with `:out_of_range`,** and changes nothing. That's when the new time wouldn't fit in 64 bits, or would leave a repeating appointment more than two periods to go. Those count from the date, or from its first deadline if that's later. To stop one for longer, cancel it.
-- **A new date can cut a repeating appointment's hold short,** but only if it would otherwise have more than those two periods to go. If the appointment goes back, by the rule below, the hold ends. Otherwise it lasts for the two periods.
+- **A new date can move a repeating appointment's hold,** by the rule below. Setting the date back never shortens the time left of one that's being held.
 - An interrupt that the alarm has already raised still comes, and fires whatever else is due.
 
 ## When the date is set back
@@ -99,7 +99,12 @@ An *appointment* is a timer that `start_at` put on the wall clock. A repeating o
 - If the deadline just before its next one has been reported, and is more than one period after the new date, the appointment goes back. Its next deadline becomes the earliest of its original schedule that's at or after the new date, and never one before its first. It keeps its id, tag, period and place in ties, and `missed` counts from its new deadline.
 - Otherwise it keeps its next deadline. Exactly one period after the new date isn't more.
 
-The core can't know which date was the wrong one, so the rule has limits:
+Then, if `put_off` is holding it:
+- A hold that ends no later than two periods after the new date, or after the first deadline if that's later, is left alone.
+- Any other keeps the time that it had left. It lasts until the new date plus what remained of it just before the call, which is 0 if it had run out. If that's no later than the appointment's next deadline, the hold ends.
+
+The core can't know which date was the wrong one, so these rules have limits:
+- **A hold that's left alone grows by the step back.** If it had 15 s left and the date goes back by 5 s, it has 20 s. A step forward uses it up in the same way.
 - **After a small step back, deadlines that were already reported pass in silence.** A daily alarm that has just rung at 07:00 doesn't ring again if the date is corrected to 06:59. The wait is at most two periods.
 - **After a large one, they fire again.** That alarm is back the next morning when a date three years ahead is put right. But if it's the earlier date that's wrong, a task gets deadlines that it has had before. It can tell by the firing's `deadline`.
 - A timer that ended at a wrong date stays ended, and an appointment whose first deadline was worked out from a wrong date still waits for it.
@@ -111,6 +116,7 @@ These rules go by the core's clocks, as of its last reading of the counter. A re
 - **No timer is lost.** A start keeps the deadline or delay, period, tag and options that it's given. It's only refused if the core is full or the deadline wouldn't fit. A start or a cancel leaves every other timer alone. An interrupt fires each timer that's due, urgent or not, once, and the most overdue first.
 - **A repeating timer never drifts.** It keeps its period and options, and only fires for deadlines of its original schedule. `missed` is exactly the number of later deadlines that have passed, and it then waits for the one after those. It only ends if it's canceled, or if that deadline wouldn't fit in 64 bits.
 - **Setting the date leaves relative timers alone.** It changes no clock but the wall clock, and a relative timer is never on that: a delay on the wall clock runs on the boot clock. It changes no timer but a repeating appointment, and just as the two sections above say. A refused date changes none. No other call makes a deadline earlier, or a timer due sooner.
+- **Setting the date back never shortens the time left of an appointment that's being held.** Nor does a new date make up a wait: a hold then ends when it did before, or has no more time left than it had.
 - **A wrong date can't silence a repeating appointment that has begun.** While the wall clock is at or past its first deadline, it's always due within two periods, whatever calls came before. Its slack comes on top of that.
 - **Putting a timer off never makes it due sooner, never loses it, and changes no other timer.** It's then due at the new time, or when it was before if that's later. It keeps its id, clock, tag, period and options, and its deadlines if it repeats. The call takes no room, and returns false only for a timer that has ended. It's refused just when it goes too far, as "Putting a timer off" says. If it returns false or is refused, no timer changes and nor does the alarm.
 - **The alarm is always set in time.** After each call, it's set for no later than the first tick at which a timer is urgent, or else for within its minimum delay. A timer that's more than 2^64 ticks from boot needs no alarm. Once a timer is urgent, no call delays its interrupt, unless that call cancels it or makes it wait again, by a put-off or a new date.

@@ -142,28 +142,30 @@ pub spec fn Schedule.is_silent_until(self, time: Int, date: Int) -> Bool {
 }
 
 // Whether a timer is as it was in `before`, except that one which goes back at this date waits for
-// the earliest deadline of its schedule that's at or after the date. A hold only changes if it
-// would silence an appointment. Then it ends if that goes back, and is otherwise cut to fit.
-pub spec fn Timers.has_followed_date(self, before: Timers<Tag>, id: TimerId, date: Nanos) -> Bool {
+// the earliest deadline of its schedule that's at or after the date. A hold only changes if a step
+// back would have it silence an appointment. Then it keeps the time that it had left.
+pub spec fn Timers.has_followed_date(
+  self,
+  before: Timers<Tag>,
+  id: TimerId,
+  old_date: Int,
+  date: Nanos,
+) -> Bool {
   was = before.schedule_of(id) else return @schedule_of(id) is none
   schedule = @schedule_of(id) else return false
   period = was.period else return identical(schedule, was)
-  is_silent = was.is_silent_until(was.due_at(), date)
-  if was.goes_back_at(date) {
-    identical(schedule, Schedule {
-      ..was,
-      deadline: schedule.deadline,
-      held_for: schedule.held_for,
-    })
-      and was.includes(schedule.deadline)
-      and schedule.deadline >= date
-      and (schedule.deadline == was.first or schedule.deadline - period < date)
-      and schedule.due_at()
-        == if was.held_for > 0 and not is_silent { was.due_at() } else { schedule.deadline }
-  } else {
-    due_at = if is_silent { max(date, was.first) + 2 * period } else { was.due_at() }
-    identical(schedule, Schedule { ..was, held_for: due_at - was.deadline })
-  }
+  is_moved = date < old_date and was.is_silent_until(was.due_at(), date)
+  held_until = if is_moved { date + was.time_left_at(old_date) } else { was.due_at() }
+  identical(schedule, Schedule { ..was, deadline: schedule.deadline, held_for: schedule.held_for })
+    and schedule.held_for
+      == (if was.held_for > 0 { max(held_until - schedule.deadline, 0) } else { 0 })
+    and if was.goes_back_at(date) {
+      was.includes(schedule.deadline)
+        and schedule.deadline >= date
+        and (schedule.deadline == was.first or schedule.deadline - period < date)
+    } else {
+      schedule.deadline == was.deadline
+    }
 }
 
 // Whether the timer can't be put off until this time, when its clock shows `now`.

@@ -11,7 +11,7 @@ part terms, urgency_lemmas
 import ./core/alarm { Alarm }
 import ./core/clocks { Clocks }
 import ./core/queue { Entry, Mode, Queue, Slot, no_time, urgency_is_least }
-import ./core/schedule { CatchUp, catch_up, go_back, latest_hold }
+import ./core/schedule { CatchUp, carry_hold, catch_up, go_back, latest_hold }
 import ./hardware { Hardware, Limits, Ticks }
 
 // Only the Alarm touches the hardware's alarm, so what it notes is what the hardware was told.
@@ -205,14 +205,16 @@ pub fn Timers.now(edit self, clock: ClockId) -> Nanos uses Hardware {
 // more than a period after the new date. It then waits for the earliest deadline of its schedule
 // that's at or after the date. So this call takes longer the more appointments there are.
 //
-// If `put_off` is holding one for more than two periods after the new date, the hold is cut to
-// that, or ends if the appointment goes back.
+// If `put_off` is holding one for more than two periods after the new date, or after its first
+// deadline if that's later, the hold keeps the time that it had left. It ends if that takes it no
+// further than the appointment's next deadline.
 pub fn Timers.set_date(edit self, date: Nanos) fails Refusal uses Hardware {
   claim fails == (date > latest_date)
 
   // No timer changes but by those rules, and the clocks of relative timers don't jump.
   claim if succeeds {
-    every id: TimerId { @has_followed_date(old self, id, date) }
+    old_date = date - @jump_since(old self, :wall)
+    every id: TimerId { @has_followed_date(old self, id, old_date, date) }
   } else {
     @has_same_timers(old self)
   }
@@ -251,9 +253,9 @@ pub fn Timers.set_date(edit self, date: Nanos) fails Refusal uses Hardware {
     @jump_since(old self, :wall) == 0
   }
 
-  @update_clocks()
+  old_date = @now(:wall)
   if not @clocks.set_date(date) { fail Refusal.out_of_range }
-  @bring_appointments_back(date)
+  @bring_appointments_back(old_date, date)
   @aim_alarm()
 }
 
@@ -667,9 +669,9 @@ fn Timers.end_timer(edit self, clock: ClockId, slot: Slot) -> Bool {
   @queues[Int(clock)].remove(slot)
 }
 
-// It goes by the date and not by the wall clock, which runs on meanwhile.
-fn Timers.bring_appointments_back(edit self, date: Nanos) {
-  claim every id: TimerId { @has_followed_date(old self, id, date) }
+// It goes by the two dates and not by the wall clock, which runs on meanwhile.
+fn Timers.bring_appointments_back(edit self, old_date: Nanos, date: Nanos) {
+  claim every id: TimerId { @has_followed_date(old self, id, old_date, date) }
   claim @clocks.has_run_on_from(old @clocks)
   claim identical(self, Timers { ..old self, clocks: @clocks, queues: @queues, slots: @slots })
 
@@ -679,7 +681,7 @@ fn Timers.bring_appointments_back(edit self, date: Nanos) {
     invariant @queues[wall].size == count and @clocks.has_run_on_from(old @clocks)
     invariant every id: TimerId {
       if @queues[wall].has_within(position, id.slot) {
-        @has_followed_date(old self, id, date)
+        @has_followed_date(old self, id, old_date, date)
       } else {
         identical(@schedule_of(id), (old self).schedule_of(id))
       }
@@ -692,14 +694,15 @@ fn Timers.bring_appointments_back(edit self, date: Nanos) {
       and schedule.due_at() == due_at >= timer.deadline
 
     if timer.period is some(period) {
-      latest = latest_hold(timer.first, period, date)
-      if go_back(timer.first, period, timer.deadline, date) is some(earlier) {
-        stays_held = timer.deadline < due_at <= latest
-        @slots[slot] = :pending(Timer { ..timer, deadline: earlier })
-        if not stays_held { @queues[wall].bring_forward(position, earlier) }
-      } else if due_at > latest {
-        @queues[wall].bring_forward(position, latest)
+      deadline = go_back(timer.first, period, timer.deadline, date) else timer.deadline
+      new_due_at = if due_at > timer.deadline {
+        max(deadline, carry_hold(timer.first, period, due_at, old_date, date))
+      } else {
+        deadline
       }
+
+      if deadline != timer.deadline { @slots[slot] = :pending(Timer { ..timer, deadline }) }
+      if new_due_at != due_at { @queues[wall].bring_forward(position, new_due_at) }
     }
 
     @update_clocks()  // A long walk could outlast a turn of the counter.

@@ -57,3 +57,10 @@ pub fn latest_hold(first: Nanos, period: Period, date: Nanos) -> Nanos {
 
   max(first, date).saturating_add(period).saturating_add(period)
 }
+
+// When a repeating appointment's hold ends, once the wall clock is set from `old_date` to `date`.
+// If a step back would leave it too long to go, it keeps the time that it had left.
+pub fn carry_hold(first: Nanos, period: Period, end: Nanos, old_date: Nanos, date: Nanos) -> Nanos {
+  if date >= old_date or end <= latest_hold(first, period, date) { return end }
+  date + max(end - old_date, 0)
+}

@@ -40,3 +40,14 @@ test latest_hold {
 
 expect latest_hold(2, Int.max_value() / 2, 0) == Int.max_value()
 expect latest_hold(0, Int.max_value(), Int.max_value()) == Int.max_value()
+
+test carry_hold {
+  100, 10, 170, 155, 900 => 170
+  100, 10, 170, 155, 150 => 170
+  100, 10, 170, 155, 149 => 164
+  100, 10, 170, 175, 149 => 149
+  100, 10, 120, 105, 0   => 120
+  100, 10, 121, 105, 0   => 16
+}
+
+expect carry_hold(0, Int.max_value() / 2, Int.max_value(), 1, 0) == Int.max_value() - 1

@@ -66,3 +66,15 @@ test "a hold that had run out doesn't come back with the date" {
   // The alarm rang while interrupts were masked.
   expect run_until(edit timers, 32) == [(25, []), (32, [('A', 510, 0)])]
 }
+
+// It goes back to 990 s, and then to 960 s. If it's no longer held, nothing keeps it from that.
+test "a hold ends if it would last no later than the next deadline" {
+  (date, left) = each((985 * second, 0), (985 * second + 1, 5 * second))
+  var timers = Timers<Char>.new(limits, 1)
+  a = hold_for_the_radio(edit timers)
+  expect run_until(edit timers, 15).is_empty()
+  timers.set_date(date)
+  expect timers.time_left(a) == 5 * second
+  timers.set_date(960 * second)
+  expect timers.time_left(a) == left
+}

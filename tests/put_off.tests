@@ -187,14 +187,15 @@ test "a repeating relative timer on the wall clock can be put off for any number
 }
 
 // It owes 1,600 s, and is held until 1,730 s. It goes back for a date before 1,400 s.
-test "a new date only cuts a hold short if it would leave more than two periods to go" {
+test "a new date only moves a hold if it would leave more than two periods to go" {
   (date, left, beat) = each(
+    (9000, 0, ('A', 1600, 74)),
     (1800, 0, ('A', 1600, 2)),
     (1700, 30, ('A', 1600, 1)),
     (1530, 200, ('A', 1600, 1)),
-    (1499, 200, ('A', 1600, 0)),
+    (1499, 180, ('A', 1600, 0)),
     (1400, 200, ('A', 1600, 0)),
-    (1399, 1, ('A', 1400, 0)),
+    (1399, 180, ('A', 1400, 1)),
     (0, 1000, ('A', 1000, 0)),
   )
 
@@ -220,7 +221,7 @@ test "deadlines that an appointment is held past don't count as reported" {
   timers.set_date(9000 * second)
   expect timers.put_off(a, 50 * second)
   timers.set_date(950 * second)
-  expect run_until(edit timers, 250) == [(250, [('A', 1100, 1)])]
+  expect run_until(edit timers, 250) == [(150, [('A', 1100, 0)]), (250, [('A', 1200, 0)])]
 }
 
 test "a one-shot appointment keeps its new time, however far the date goes back" {

@@ -1,6 +1,6 @@
 // On a real board, time doesn't stand still while the core works.
 
-import tickless { Timers }
+import tickless { Period, Timers }
 import tickless/hardware { Hardware, Limits, Ticks }
 import tickless/simulator { Board, Simulation }
 import ./helpers { SlowDriver }
@@ -68,5 +68,25 @@ test "setting the date loses no time, though its appointments outlast turns of t
     expect fired == List.filled_by(count, tag => (tag, 5000 * ms))
 
     expect took >= count
+  }
+}
+
+test "setting the date reads the counter at each appointment, even one that it leaves alone" {
+  count = 600
+  period: Period? = each(none, some(100 * ms))
+  with Hardware, Simulation = Board.new(limits), Hardware = SlowDriver { read_time: 1 } {
+    var timers = Timers<Int>.new(limits, count)
+    for tag in 0..count { _ = timers.start_at(:wall, 9000 * ms, tag, period) }
+
+    // Only readings take time, and the date is set at the end of the first.
+    date = each(0, 5000, 20_000)
+    set_at = Simulation.elapsed() + 1
+    timers.set_date(date * ms)
+    took = Simulation.elapsed() - set_at
+    expect took >= count
+
+    (wall, steady, boot) = (timers.now(:wall), timers.now(:steady), timers.now(:boot))
+    expect wall == (date + Int(took) + 1) * ms
+    expect steady == Int(set_at + took + 1) * ms and boot == steady + ms
   }
 }

@@ -1,18 +1,17 @@
 # Notes
 
 ## Open questions about the spec
-- **Should putting off be exempt from rule 8?** The ticket lets any timer be put off until its new time, but rule 8 gives a repeating appointment at most two periods to go, and the ticket doesn't name that rule. So the rule wins where they clash. A call that would break it is refused with `:out_of_range`, and a date that would break it moves the hold, as "Other rules" says.
-- **Should a repeating timer that's put off start its schedule over?** The ticket has no case in which one moves. Rules 4 and 9 say no, so only its next firing waits, and that's still for the deadline that it owes.
+None.
 
 ## Rules that must always hold
 1. My timer never fires before its own clock reaches its deadline.
-2. My timer is never forgotten. It's *due* once its clock reaches its next deadline, or the later time that it's put off until, and *urgent* once its slack has run out after that. While the machine is awake, the alarm rings within its minimum delay of the timer's becoming urgent, and no interrupt leaves it behind if it was due when that began. Once I cancel it, it never fires.
+2. My timer is never forgotten. It's *due* once its clock reaches its next deadline, or the later time that it's put off until, and *urgent* once its slack has run out after that. While the machine is awake, the alarm rings within its minimum delay of the timer's becoming urgent, but late by the time that the driver takes to set it. No interrupt leaves the timer behind if it was due when that began. Once I cancel it, it never fires.
 3. Setting the date moves my wall-clock appointments, and leaves my relative sleeps alone.
-4. My repeating timer never drifts from its original schedule, and tells me exactly how many periods I missed.
-5. The clocks neither gain nor lose time, however often the counter wraps. However slow my driver is, every tick awake is counted, but for those between the two readings around powering down. The kernel reports that span as time asleep, which counts on the wall and sleep-counting clocks, and not on the steady one.
+4. My repeating timer never drifts from its original schedule, even if I put it off, and tells me exactly how many periods I missed.
+5. The clocks neither gain nor lose time, however often the counter wraps, so long as it's read within each turn. However slow my driver is, every tick awake is counted, but for those between the two readings around powering down. The kernel reports that span as time asleep, which counts on the wall and sleep-counting clocks, and not on the steady one.
 6. The alarm is never given a delay that the hardware can't take.
 7. Starting, canceling, putting off and each firing take logarithmic time, whatever the slacks, and only making the core allocates.
-8. While the wall clock is at or past its first deadline, my repeating appointment never has more than two periods to go, whatever dates were set before.
+8. While the wall clock is at or past its first deadline, my repeating appointment never has more than two periods to go, whatever dates were set before. So it can't be held for longer than that.
 9. My repeating timer only ever fires for deadlines of its original schedule, and for none before its clock reaches it.
 10. Setting the date never moves my relative timer or my one-shot appointment's deadline. It never has a deadline reported again, unless the appointment went back by README.md's rule under "When the date is set back".
 11. No sleep is allowed to outlast the slack of my timer, if it wakes the machine. Its limit allows for the time that the driver takes to stop the alarm.

@@ -29,6 +29,15 @@ test "a timer that falls due while the alarm is being set still fires" (deadline
   }
 }
 
+test "the alarm is late by the time that the driver takes to set it" {
+  set_time: Ticks = each(0, 1, 5)
+  with Hardware, Simulation = Board.new(limits), Hardware = SlowDriver { set_time } {
+    var timers = Timers<u8>.new(limits, 1)
+    _ = timers.start_at(:steady, 20 * ms, 0)
+    expect Simulation.wait_for_interrupt(limits.max_delay) and Simulation.elapsed() == 20 + set_time
+  }
+}
+
 test "an interrupt may be late by under half a turn, less the time that the driver takes" {
   access_time: Ticks = each(0, 1, 3)
   long_alarm = Limits { ..limits, max_delay: 255 }

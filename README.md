@@ -140,7 +140,7 @@ The proofs are about calls that return, and don't rule out a panic. They're chec
 - That `report` and `suspend` pass on just what they're given, and that a timer still fires if it falls due while the alarm is being set.
 - That canceling and putting off take logarithmic time. A test checks that a cancel moves at most one entry for each level of the heap. A script times it among 1,024 timers and among 524,288, and fails if it's 25 times slower. Another does the same for starting, putting off, canceling and firing among timers with slack, and a third for putting off timers that are drawn from all over the crowd.
 
-Random histories of starts, cancels, put-offs, date changes, sleeps, and late or unprompted interrupts, with and without the two options, are compared, tick by tick, with a plain model on six chosen boards and on random ones, both at boot and decades later. The model keeps its own record of the deadlines that were reported. Other histories run on drivers that take up to 30 ticks for each operation, and compare the clocks and each sleep's limit with the board's true time. Other tests try periods, missed counts and waits of every size, and an idle counter of every width. A script runs a million timers through a 16-bit alarm, brings a million appointments back from a wrong date, sleeps through a million timers with slack, and puts a million off three times each.
+Random histories of starts, cancels, put-offs, date changes, sleeps, and late or unprompted interrupts, with and without the two options, are compared, tick by tick, with a plain model on six chosen boards and on random ones, both at boot and decades later. The model keeps its own record of the deadlines that were reported. Other histories run on drivers that take up to 30 ticks for each operation, and compare the clocks and each sleep's limit with the board's true time. Other tests try periods, missed counts and waits of every size, and an idle counter of every width. A script runs a million timers through a 16-bit alarm, brings a million appointments back from a wrong date, sleeps through a million timers with slack, puts a million off three times each, and carries a million holds back from a wrong date.
 
 At run time, a guard panics on a negative time, delay or slack, a period below 1 ns or `Limits` that can't work, and when a clock or the count of ticks overflows, as the wall clock does in 2262.
 

@@ -20,6 +20,7 @@ fn main() {
   put_the_date_right()
   share_wake_ups()
   put_each_off()
+  keep_each_hold()
 }
 
 fn cancel_a_third() {
@@ -144,5 +145,28 @@ fn put_each_off() {
     }
 
     if is_owed.has(true) { panic("a timer never fired") }
+  }
+}
+
+// Each is a daily appointment, which is put off at a date that's 1,096 days ahead. Once that's
+// put right, most of the holds outlast their first deadlines, and the others end.
+fn keep_each_hold() {
+  day = 86_400 * second
+  with Hardware, Simulation = Board.new(limits) {
+    var timers = Timers<Int>.new(limits, count), rng = random.new(1), ids = List<TimerId>()
+    deadlines = List.filled_by(count, _ => rng.below(day))
+    for tag, deadline in deadlines { ids.push(timers.start_at(:wall, deadline, tag, period: day)) }
+    timers.set_date(1096 * day)
+
+    delays = List.filled_by(count, _ => rng.below(2 * day))
+    for tag, id in ids {
+      if not timers.put_off(id, delays[tag]) { panic("a timer was lost") }
+    }
+
+    timers.set_date(day / 2)
+    for tag, id in ids {
+      left = max(delays[tag], deadlines[tag] - day / 2)
+      if timers.time_left(id) != left { panic("a hold didn't keep its time") }
+    }
   }
 }

@@ -104,7 +104,7 @@ Then, if `put_off` is holding it:
 - Any other keeps the time that it had left. It lasts until the new date plus what remained of it just before the call, which is 0 if it had run out. If that's no later than the appointment's next deadline, the hold ends.
 
 The core can't know which date was the wrong one, so these rules have limits:
-- **A hold that's left alone grows by the step back.** If it had 15 s left and the date goes back by 5 s, it has 20 s. A step forward uses it up in the same way.
+- **A hold that's left alone grows by the step back.** If it had 15 s left and the date goes back by 5 s, it has 20 s. A step forward uses it up.
 - **After a small step back, deadlines that were already reported pass in silence.** A daily alarm that has just rung at 07:00 doesn't ring again if the date is corrected to 06:59. The wait is at most two periods.
 - **After a large one, they fire again.** That alarm is back the next morning when a date three years ahead is put right. But if it's the earlier date that's wrong, a task gets deadlines that it has had before. It can tell by the firing's `deadline`.
 - A timer that ended at a wrong date stays ended, and an appointment whose first deadline was worked out from a wrong date still waits for it.
@@ -123,7 +123,7 @@ These rules go by the core's clocks, as of its last reading of the counter. A re
 - **The alarm suits the hardware.** Each delay is within its limits. If the counter has under 64 bits, the alarm is always set to ring within half a turn.
 - **The alarm wastes no slack.** It's never set for a tick at which no timer is urgent, unless none will be within the hardware's longest delay, or half a turn of the counter if that's shorter. No call leaves it set for such a tick, unless that tick has already come.
 - **Reading the clocks neither gains nor loses time.** At any tick rate and counter width, `now` gives the exact length of the ticks that have passed, rounded down to a nanosecond, if it's called within each turn of the counter. That's proved for a core on the simulated board that's only asked the time. That the other calls read the counter often enough is only tested.
-- **Only a sleep skips any ticks,** and only those between the readings on either side of `power_down`. The core neither sets nor stops the alarm between those.
+- **Only a sleep skips any ticks,** if the counter is read within each turn, and only those between the readings on either side of `power_down`. The core neither sets nor stops the alarm between those.
 - **Only a new date or a sleep moves one clock against another.** A sleep adds the time that `power_down` returns to the wall and boot clocks alone. Whatever the date has been set to, the sleep that follows is counted if it ends within 50 years of boot.
 - **A sleep's limit ends when the first timer that wakes the machine is urgent,** or sooner by at most the time that the call was awake. There's a limit just when there's such a timer, and keeping to it is up to `power_down`. A sleep is skipped if a timer is urgent, and only then. Both go by a reading that's taken after the alarm has been stopped.
 

@@ -1,13 +1,16 @@
-// Runs a core on a board whose alarm rings just when it's asked to.
+// The boards and the steps that the tests share.
+//
+// A helper that reports firings counts in seconds, or in the `unit` that it's given, and fails if a
+// time isn't a whole number of those. Other times are in nanoseconds, as the core's are.
 
-import tickless { Nanos, Timers }
+import tickless { Firing, Nanos, TimerId, Timers }
 import tickless/hardware { Hardware, Limits, Ticks }
 import tickless/simulator { Simulation }
 
 pub const second = 1_000_000_000
 pub const ms = 1_000_000
 
-// A tick is a millisecond, and the alarm can wait for a year.
+// A tick is a millisecond, and the alarm rings just when it's asked to, for up to a year.
 pub const limits = Limits {
   ticks_per_second: 1000,
   counter_bits: 64,
@@ -35,22 +38,26 @@ pub SlowDriver is Hardware {
   }
 }
 
+// Handles an interrupt, whether or not the alarm has rung, and returns its firings.
+pub fn collect(edit timers: Timers<Char>) -> List<Firing<Char>> {
+  var firings = List<Firing<Char>>()
+  timers.handle_interrupt(firing => firings.push(firing))
+  firings
+}
+
 // The tag, the deadline and the missed periods of a firing.
 pub type Beat = (Char, Int, Int)
 
-// Handles an interrupt, and returns its firings with their deadlines in this unit.
+// Like `collect`, but returns just the beats.
 pub fn interrupt(edit timers: Timers<Char>, unit: Int = second) -> List<Beat> {
-  var beats = List<Beat>()
-  timers.handle_interrupt(firing => {
+  collect(edit timers).map(firing => {
     expect firing.deadline % unit == 0
-    beats.push((firing.tag, firing.deadline / unit, firing.missed))
+    (firing.tag, firing.deadline / unit, firing.missed)
   })
-
-  beats
 }
 
 // Stays awake until the steady clock shows `end`, and returns the time and the firings of each
-// interrupt, even one that fired nothing.
+// interrupt, even one that fired nothing. A tick has to be a millisecond.
 pub fn run_until(
   edit timers: Timers<Char>,
   end: Int,
@@ -66,13 +73,22 @@ pub fn run_until(
   interrupts
 }
 
-// Expects the machine to sleep, does so for this many seconds, and returns the limit that it had.
-pub fn sleep_for(edit timers: Timers<Char>, seconds: Int) -> Nanos? {
+// Like `run_until`, but leaves out the interrupts that fired nothing, which a narrow board needs.
+pub fn fired_until(
+  edit timers: Timers<Char>,
+  end: Int,
+  unit: Int = second,
+) -> List<(Int, List<Beat>)> {
+  run_until(edit timers, end, unit).filter(((_, beats)) => not beats.is_empty())
+}
+
+// Expects the machine to sleep, does so for this long, and returns the limit that it had.
+pub fn sleep_for(edit timers: Timers<Char>, slept: Nanos) -> Nanos? {
   var limits_given = List<Nanos?>()
   timers.sleep(longest => {
     limits_given.push(longest)
     Simulation.cut_power(counter: 77)
-    seconds * second
+    slept
   })
 
   expect limits_given.size == 1
@@ -81,4 +97,15 @@ pub fn sleep_for(edit timers: Timers<Char>, seconds: Int) -> Nanos? {
 
 pub fn expect_no_sleep(edit timers: Timers<Char>) {
   timers.sleep(_ => panic("the machine has to stay awake"))
+}
+
+// Its deadlines are at 1,000 s, 1,100 s and so on.
+pub fn start_appointment(edit timers: Timers<Char>, tag: Char) -> TimerId {
+  timers.start_at(:wall, 1000 * second, tag, period: 100 * second)
+}
+
+// Sets the date, and handles the interrupt if the alarm rings at once.
+pub fn jump_to(edit timers: Timers<Char>, seconds: Int) -> List<Beat> {
+  timers.set_date(seconds * second)
+  if Simulation.wait_for_interrupt(0) { interrupt(edit timers) } else { [] }
 }

@@ -1,9 +1,12 @@
 // Putting off a pending timer.
 
-import tickless { ClockId, Firing, TimerId, Timers }
+import tickless { ClockId, Firing, Timers }
 import tickless/hardware { Hardware, Limits }
 import tickless/simulator { Board, Simulation }
-import ./helpers { expect_no_sleep, interrupt, limits, run_until, second, sleep_for }
+import ./helpers {
+  collect, expect_no_sleep, interrupt, jump_to, limits, run_until, second, sleep_for,
+  start_appointment,
+}
 
 with Hardware, Simulation = Board.new(limits)
 
@@ -16,10 +19,9 @@ test "a backlight's time-out starts over at each key press" {
   expect timers.put_off(a, 10 * second)
 
   expect Simulation.wait_for_interrupt(88_000) and Simulation.elapsed() == 22_000
-  var firings = List<Firing<Char>>()
-  timers.handle_interrupt(firing => firings.push(firing))
   now = 22 * second
-  expect firings == [Firing { timer: a, tag: 'A', clock: :steady, deadline: now, now, missed: 0 }]
+  expect collect(edit timers)
+    == [Firing { timer: a, tag: 'A', clock: :steady, deadline: now, now, missed: 0 }]
   expect run_until(edit timers, 100).is_empty()
   expect not timers.put_off(a, 10 * second)
 }
@@ -57,7 +59,7 @@ test "a sleep goes by the new time" {
   a = timers.start_at(:boot, 10 * second, 'A', slack: 5 * second)
   b = timers.start_at(:wall, 2 * second, 'B', wakes: false)
   expect timers.put_off(a, 30 * second)
-  expect sleep_for(edit timers, 20) == 35 * second
+  expect sleep_for(edit timers, 20 * second) == 35 * second
   expect_no_sleep(edit timers)
   expect timers.put_off(b, 4 * second)
   expect sleep_for(edit timers, 0) == 15 * second
@@ -158,18 +160,11 @@ test "a repeating timer's turn and slack go by the new time, and not by the dead
     == [(59, [('B', 54, 0), ('A', 10, 4), ('C', 55, 0)]), (64, [('A', 60, 0)])]
 }
 
-// Its deadlines are at 1,000 s, 1,100 s and so on, and it has reported those up to this date.
-fn appointment_at(edit timers: Timers<Char>, date: Int) -> TimerId {
-  id = timers.start_at(:wall, 1000 * second, 'A', period: 100 * second)
-  timers.set_date(date * second)
-  _ = run_until(edit timers, 0)
-  id
-}
-
 test "a repeating appointment can't be given more than two periods to go" {
   (date, longest, beat) = each((1550, 200, ('A', 1600, 1)), (300, 900, ('A', 1000, 2)))
   var timers = Timers<Char>.new(limits, 1)
-  a = appointment_at(edit timers, date)
+  a = start_appointment(edit timers, 'A')
+  _ = jump_to(edit timers, date)
   left = timers.time_left(a)
   expect timers.put_off(a, longest * second + 1) fails :out_of_range
   expect timers.time_left(a) == left
@@ -200,7 +195,8 @@ test "a new date only moves a hold if it would leave more than two periods to go
   )
 
   var timers = Timers<Char>.new(limits, 1)
-  a = appointment_at(edit timers, 1550)
+  a = start_appointment(edit timers, 'A')
+  expect jump_to(edit timers, 1550) == [('A', 1000, 5)]
   expect timers.put_off(a, 180 * second)
   timers.set_date(date * second)
   expect timers.time_left(a) == left * second
@@ -209,7 +205,8 @@ test "a new date only moves a hold if it would leave more than two periods to go
 
 test "an appointment that goes back is still held, if that's within two periods of its first" {
   var timers = Timers<Char>.new(limits, 1)
-  a = appointment_at(edit timers, 1000)
+  a = start_appointment(edit timers, 'A')
+  expect jump_to(edit timers, 1000) == [('A', 1000, 0)]
   expect timers.put_off(a, 150 * second)
   timers.set_date(500 * second)
   expect run_until(edit timers, 700) == [(650, [('A', 1000, 1)]), (700, [('A', 1200, 0)])]
@@ -217,7 +214,8 @@ test "an appointment that goes back is still held, if that's within two periods 
 
 test "deadlines that an appointment is held past don't count as reported" {
   var timers = Timers<Char>.new(limits, 1)
-  a = appointment_at(edit timers, 1000)
+  a = start_appointment(edit timers, 'A')
+  expect jump_to(edit timers, 1000) == [('A', 1000, 0)]
   timers.set_date(9000 * second)
   expect timers.put_off(a, 50 * second)
   timers.set_date(950 * second)

@@ -59,7 +59,7 @@ test "the machine sleeps while timers are due, until one that wakes it is urgent
   _ = timers.start_at(:steady, 5 * second, 'B', slack: 20 * second)
   _ = timers.start_at(:wall, 40 * second, 'C', slack: 30 * second)
   expect run_until(edit timers, 12).is_empty()
-  expect sleep_for(edit timers, 48) == 48 * second
+  expect sleep_for(edit timers, 48 * second) == 48 * second
   expect run_until(edit timers, 100) == [(12, [('A', 10, 0), ('C', 40, 0), ('B', 5, 0)])]
 }
 
@@ -67,7 +67,7 @@ test "a timer that doesn't wake the machine counts the sleep, and fires on wakin
   var timers = Timers<Char>.new(limits, 2)
   p = timers.start_at(:boot, 2 * second, 'P', period: 2 * second, wakes: false)
   expect run_until(edit timers, 5) == [(2, [('P', 2, 0)]), (4, [('P', 4, 0)])]
-  expect sleep_for(edit timers, 20) is none
+  expect sleep_for(edit timers, 20 * second) is none
   expect_no_sleep(edit timers)
   expect run_until(edit timers, 5) == [(5, [('P', 6, 9)])]
   expect timers.time_left(p) == 1 * second

@@ -1,40 +1,20 @@
 import random
 import time
-import ./hardware { Ticks }
 import ./simulator { Board, Simulation }
-
-const ms = 1_000_000
-const day = 86_400_000 * ms
-const today = 1_800_000_000_000 * ms  // A date in January 2027.
-
-// A tick is a millisecond, and the counter wraps after 256 of them.
-const narrow = Limits { ticks_per_second: 1000, counter_bits: 8, min_delay: 3, max_delay: 100 }
+import ./tests/helpers {
+  Interrupt, collect, day, expect_no_sleep, fired_until, ms, narrow, sleep_for, today,
+}
 
 with Hardware, Simulation = Board.new(narrow, counter: 250)
-
-// Handles interrupts for this many ticks, and returns each firing with the tick that it came on.
-fn Timers.firings_in(edit self, ticks: Ticks) -> List<(Int, Firing<Tag>)> {
-  end = Simulation.elapsed() + ticks
-  var firings = List<(Int, Firing<Tag>)>()
-  while Simulation.wait_for_interrupt(end - Simulation.elapsed()) {
-    @handle_interrupt(firing => firings.push((Int(Simulation.elapsed()), firing)))
-  }
-
-  firings
-}
-
-// The same, with just the tick and the tag of each firing.
-fn Timers.run(edit self, ticks: Ticks) -> List<(Int, Tag)> {
-  @firings_in(ticks).map(((tick, firing)) => (tick, firing.tag))
-}
 
 test "timers on all three clocks fire on time, across wraps" {
   var timers = Timers<Char>.new(narrow, 8)
   _ = timers.start_at(:wall, 1001 * ms, 'c')
   _ = timers.start_at(:steady, 40 * ms, 'a')
-  expect timers.run(30).is_empty()
+  expect fired_until(edit timers, 30, ms).is_empty()
   _ = timers.start_after(:boot, 500 * ms, 'b')
-  expect timers.run(5000) == [(40, 'a'), (530, 'b'), (1001, 'c')]
+  expect fired_until(edit timers, 5030, ms)
+    == [(40, [('a', 40, 0)]), (530, [('b', 530, 0)]), (1001, [('c', 1001, 0)])]
 }
 
 test "a deadline between two ticks waits for the later one" {
@@ -49,14 +29,16 @@ test "a deadline between two ticks waits for the later one" {
     missed: 0,
   }
 
-  expect timers.firings_in(99) == [(11, expected)]
+  expect Simulation.wait_for_interrupt(99) and Simulation.elapsed() == 11
+  expect collect(edit timers) == [expected]
+  expect fired_until(edit timers, 99, ms).is_empty()
 }
 
 test "a deadline in the past fires after the minimum delay" {
   var timers = Timers<Char>.new(narrow, 1)
-  _ = timers.run(50)
+  expect fired_until(edit timers, 50, ms).is_empty()
   _ = timers.start_at(:steady, 0, 'a')
-  expect timers.run(99) == [(53, 'a')]
+  expect fired_until(edit timers, 149, ms) == [(53, [('a', 0, 0)])]
 }
 
 test "a late interrupt fires the most overdue first, and ties in the order they were started" {
@@ -66,12 +48,13 @@ test "a late interrupt fires the most overdue first, and ties in the order they 
   _ = timers.start_at(:boot, 20 * ms, 'd')
   _ = timers.start_at(:wall, 10 * ms, 'a')
   Simulation.stay_busy(60)
-  expect timers.run(0) == [(60, 'a'), (60, 'b'), (60, 'c'), (60, 'd')]
+  expect fired_until(edit timers, 60, ms)
+    == [(60, [('a', 10, 0), ('b', 20, 0), ('c', 20, 0), ('d', 20, 0)])]
 }
 
 test "the clocks keep time while there are no timers" {
   var timers = Timers<Char>.new(narrow, 0)
-  _ = timers.run(10_000)
+  expect fired_until(edit timers, 10_000, ms).is_empty()
   expect timers.now(:steady) == 10_000 * ms
 }
 
@@ -88,7 +71,7 @@ test "a counter of any width keeps time through its wraps while there are no tim
   ticks = u64(3) << min(counter_bits, 62)
   with Hardware, Simulation = Board.new(limits, counter: u64.max_value()) {
     var timers = Timers<Char>.new(limits, 0)
-    _ = timers.run(ticks)
+    while Simulation.wait_for_interrupt(ticks - Simulation.elapsed()) { _ = collect(edit timers) }
     expect timers.now(:steady) == ticks / 4
   }
 }
@@ -99,26 +82,26 @@ test "a canceled timer neither fires nor causes an interrupt" {
   _ = timers.start_at(:steady, 20 * ms, 'b')
   expect timers.cancel(first) and not timers.cancel(first)
   expect not Simulation.wait_for_interrupt(19)
-  expect timers.run(99) == [(20, 'b')]
+  expect fired_until(edit timers, 118, ms) == [(20, [('b', 20, 0)])]
 }
 
 test "an ended timer's id doesn't reach the timer that takes its slot" {
   var timers = Timers<Char>.new(narrow, 1)
   ended = timers.start_after(:steady, 10 * ms, 'a')
-  _ = timers.run(10)
+  expect fired_until(edit timers, 10, ms) == [(10, [('a', 10, 0)])]
   current = timers.start_after(:steady, 10 * ms, 'b')
   expect not timers.cancel(ended) and timers.time_left(ended) is none
   expect timers.time_left(current) == 10 * ms
-  expect timers.run(99) == [(20, 'b')]
+  expect fired_until(edit timers, 109, ms) == [(20, [('b', 20, 0)])]
 }
 
 test "a timer that can't be kept is refused" {
   var timers = Timers<Char>.new(narrow, 1)
-  _ = timers.run(1)
+  expect fired_until(edit timers, 1, ms).is_empty()
   expect timers.start_after(:steady, Int.max_value(), 'a') fails :out_of_range
   far_off = timers.start_at(:steady, Int.max_value(), 'b')
   expect timers.start_at(:steady, 0, 'c') fails :full
-  expect timers.run(999).is_empty() and timers.cancel(far_off)
+  expect fired_until(edit timers, 1000, ms).is_empty() and timers.cancel(far_off)
 }
 
 test "firings that outlast a turn of the counter lose no time" {
@@ -133,35 +116,34 @@ test "an interrupt that comes early fires nothing, and the alarm is set again" {
   var timers = Timers<Char>.new(narrow, 1)
   _ = timers.start_at(:steady, 10 * ms, 'a')
   Hardware.set_alarm(5)
-  expect timers.run(99) == [(10, 'a')]
-}
-
-// The tick, deadline in milliseconds and missed periods of each firing.
-fn Timers.beats_in(edit self, ticks: Ticks) -> List<(Int, Int, Int)> {
-  @firings_in(ticks).map(((tick, firing)) => (tick, firing.deadline / ms, firing.missed))
+  expect fired_until(edit timers, 99, ms) == [(10, [('a', 10, 0)])]
 }
 
 test "a late repeating timer reports what it missed, and stays on its schedule" {
   var timers = Timers<Char>.new(narrow, 1)
   timer = timers.start_after(:steady, 5 * ms, 'a', period: 10 * ms)
-  expect timers.beats_in(20) == [(5, 5, 0), (15, 15, 0)]
+  expect fired_until(edit timers, 20, ms) == [(5, [('a', 5, 0)]), (15, [('a', 15, 0)])]
   Simulation.stay_busy(38)
-  expect timers.beats_in(20) == [(58, 25, 3), (65, 65, 0), (75, 75, 0)]
+  expect fired_until(edit timers, 78, ms)
+    == [(58, [('a', 25, 3)]), (65, [('a', 65, 0)]), (75, [('a', 75, 0)])]
   expect timers.time_left(timer) == 7 * ms
-  expect timers.cancel(timer) and timers.run(99).is_empty()
+  expect timers.cancel(timer) and fired_until(edit timers, 177, ms).is_empty()
 }
 
 test "a period that isn't a whole number of ticks doesn't drift" {
   var timers = Timers<Char>.new(narrow, 1)
   _ = timers.start_at(:steady, 0, 'a', period: 16_666_667)
-  beats = timers.beats_in(60_001)
-  expect beats.size == 3601 and beats.last() == (60_001, 60_000, 0)
+  interrupts = fired_until(edit timers, 60_001 * ms, unit: 1)
+  expect interrupts.size == 3601
+  for count, (_, beats) in interrupts { expect beats == [('a', count * 16_666_667, 0)] }
+  expect interrupts.last()?.0 == 60_001 * ms
 }
 
 test "a period below the minimum delay fires once for each interrupt" {
   var timers = Timers<Char>.new(narrow, 1)
   _ = timers.start_at(:steady, 1 * ms, 'a', period: 1 * ms)
-  expect timers.beats_in(9) == [(3, 1, 2), (6, 4, 2), (9, 7, 2)]
+  expect fired_until(edit timers, 9, ms)
+    == [(3, [('a', 1, 2)]), (6, [('a', 4, 2)]), (9, [('a', 7, 2)])]
 }
 
 test "a firing that takes longer than its period doesn't hold up the interrupt forever" {
@@ -169,30 +151,32 @@ test "a firing that takes longer than its period doesn't hold up the interrupt f
   _ = timers.start_at(:steady, 10 * ms, 'a', period: 10 * ms)
   expect Simulation.wait_for_interrupt(10)
   timers.handle_interrupt(_ => Simulation.stay_busy(25))
-  expect timers.beats_in(3) == [(38, 20, 1)]
+  expect fired_until(edit timers, 38, ms) == [(38, [('a', 20, 1)])]
 }
 
 test "a repeating timer ends if no clock could reach its next deadline" {
   var timers = Timers<Char>.new(narrow, 1)
   timer = timers.start_at(:steady, 10 * ms, 'a', period: Int.max_value())
-  expect timers.run(99) == [(10, 'a')] and timers.time_left(timer) is none
+  expect fired_until(edit timers, 99, ms) == [(10, [('a', 10, 0)])]
+    and timers.time_left(timer) is none
 }
 
 test "setting the date moves appointments, and leaves relative sleeps alone" {
-  (date, expected) = each(
-    (1040, [(20, 'w'), (60, 's'), (70, 'r')]),
-    (5000, [(13, 'w'), (60, 's'), (70, 'r')]),
-    (900, [(60, 's'), (70, 'r'), (160, 'w')]),
-  )
+  date = each(1040, 5000, 900)
+  expected: List<Interrupt> = match date {
+    1040 => [(20, [('w', 1050, 0)]), (60, [('s', 60, 0)]), (70, [('r', 70, 0)])]
+    5000 => [(13, [('w', 1050, 0)]), (60, [('s', 60, 0)]), (70, [('r', 70, 0)])]
+    else => [(60, [('s', 60, 0)]), (70, [('r', 70, 0)]), (160, [('w', 1050, 0)])]
+  }
 
   var timers = Timers<Char>.new(narrow, 3)
   timers.set_date(1000 * ms)
   _ = timers.start_at(:wall, 1050 * ms, 'w')
   _ = timers.start_at(:steady, 60 * ms, 's')
   _ = timers.start_after(:wall, 70 * ms, 'r')
-  _ = timers.run(10)
+  expect fired_until(edit timers, 10, ms).is_empty()
   timers.set_date(date * ms)
-  expect timers.run(999) == expected
+  expect fired_until(edit timers, 1009, ms) == expected
 }
 
 test "an appointment waits again if the date goes back before its interrupt is handled" {
@@ -200,18 +184,18 @@ test "an appointment waits again if the date goes back before its interrupt is h
   _ = timers.start_at(:wall, 10 * ms, 'w')
   Simulation.stay_busy(15)
   timers.set_date(0)
-  expect timers.run(99) == [(25, 'w')]
+  expect fired_until(edit timers, 114, ms) == [(25, [('w', 10, 0)])]
 }
 
 test "a repeating appointment misses the periods that the date skips, and goes back with it" {
   var timers = Timers<Char>.new(narrow, 1)
   _ = timers.start_at(:wall, 10 * ms, 'w', period: 10 * ms)
   timers.set_date(52 * ms)
-  expect timers.beats_in(10) == [(3, 10, 4), (8, 60, 0)]
+  expect fired_until(edit timers, 10, ms) == [(3, [('w', 10, 4)]), (8, [('w', 60, 0)])]
   timers.set_date(50 * ms)
-  expect timers.beats_in(20) == [(30, 70, 0)]
+  expect fired_until(edit timers, 30, ms) == [(30, [('w', 70, 0)])]
   timers.set_date(0)
-  expect timers.beats_in(20) == [(40, 10, 0), (50, 20, 0)]
+  expect fired_until(edit timers, 50, ms) == [(40, [('w', 10, 0)]), (50, [('w', 20, 0)])]
 }
 
 test "a date that's too late is refused" {
@@ -225,52 +209,41 @@ test "the latest date is the start of 2200, and the latest waking is the start o
   expect time.format(Moment.from_ms(clocks.latest_waking / ms)).starts_with("2250-01-01T00:00:00")
 }
 
-// Sleeps for this long, and returns the longest sleep that the core had asked for.
-fn Timers.sleep_for(edit self, slept: Nanos) -> Nanos? {
-  var asked: Nanos? = none
-  @sleep(longest => {
-    asked = longest
-    Simulation.cut_power(counter: 77)
-    slept
-  })
-
-  asked
-}
-
 test "sleep counts for wall and boot timers, and not for steady ones" {
   var timers = Timers<Char>.new(narrow, 4)
   _ = timers.start_after(:steady, 30 * ms, 's')
   _ = timers.start_after(:wall, 500 * ms, 'r')
   _ = timers.start_at(:boot, 1050 * ms, 'b')
   _ = timers.start_at(:wall, 1060 * ms, 'w')
-  _ = timers.run(10)
-  expect timers.sleep_for(1000 * ms) == 490 * ms
+  expect fired_until(edit timers, 10, ms).is_empty()
+  expect sleep_for(edit timers, 1000 * ms) == 490 * ms
   expect ClockId.all.map(clock => timers.now(clock) / ms) == [10, 1010, 1010]
-  expect timers.run(999) == [(13, 'r'), (30, 's'), (50, 'b'), (60, 'w')]
+  expect fired_until(edit timers, 1009, ms)
+    == [(13, [('r', 500, 0)]), (30, [('s', 30, 0)]), (50, [('b', 1050, 0)]), (60, [('w', 1060, 0)])]
 }
 
 test "a steady timer only keeps the machine awake once it's due" {
   var timers = Timers<Char>.new(narrow, 1)
   _ = timers.start_after(:steady, 30 * ms, 's')
-  expect timers.sleep_for(1000 * ms) is none
+  expect sleep_for(edit timers, 1000 * ms) is none
   Simulation.stay_busy(30)
-  timers.sleep(_ => panic("the machine has to stay awake"))
-  expect timers.run(99) == [(30, 's')]
+  expect_no_sleep(edit timers)
+  expect fired_until(edit timers, 129, ms) == [(30, [('s', 30, 0)])]
 }
 
 test "a kernel that sleeps whenever it's idle still gets its timers" {
   (clock, tick) = each((ClockId.steady, 52), (ClockId.wall, 3), (ClockId.boot, 3))
-  var timers = Timers<Char>.new(narrow, 1), fired = List<(Int, Char)>()
+  var timers = Timers<Char>.new(narrow, 1), fired = List<Interrupt>()
   _ = timers.start_at(clock, 50 * ms, 'a')
 
   // Each pass is awake for a tick, which is less than the alarm's minimum delay.
-  for _ in 0..999 {
+  for end in 1..=999 {
     timers.sleep(longest => longest else 0)
-    fired.append(timers.run(1))
+    fired.append(fired_until(edit timers, end, ms))
   }
 
   // That's the minimum delay after the last sleep that began before the deadline.
-  expect fired == [(tick, 'a')]
+  expect fired == [(tick, [('a', 50, 0)])]
 }
 
 test "the alarm doesn't disturb a sleep that leaves it powered" {
@@ -282,23 +255,23 @@ test "the alarm doesn't disturb a sleep that leaves it powered" {
 test "a repeating timer reports the periods that were slept through" {
   var timers = Timers<Char>.new(narrow, 1)
   _ = timers.start_after(:boot, 10 * ms, 'b', period: 10 * ms)
-  _ = timers.sleep_for(3_600_001 * ms)
-  expect timers.beats_in(9) == [(3, 10, 359_999), (9, 3_600_010, 0)]
+  _ = sleep_for(edit timers, 3_600_001 * ms)
+  expect fired_until(edit timers, 9, ms) == [(3, [('b', 10, 359_999)]), (9, [('b', 3_600_010, 0)])]
 }
 
 test "an impossibly long sleep is refused, and the timers run on" {
   var timers = Timers<Char>.new(narrow, 1)
   _ = timers.start_after(:boot, 10 * ms, 'b')
-  expect timers.sleep_for(Int.max_value()) fails :out_of_range
-  expect timers.run(99) == [(10, 'b')]
+  expect sleep_for(edit timers, Int.max_value()) fails :out_of_range
+  expect fired_until(edit timers, 99, ms) == [(10, [('b', 10, 0)])]
 }
 
 test "a relative timer counts a sleep after the latest date is set" {
   var timers = Timers<Char>.new(narrow, 1)
   _ = timers.start_after(:boot, day, 'b')
   timers.set_date(latest_date)
-  expect timers.sleep_for(day) == day
-  expect timers.run(99) == [(3, 'b')]
+  expect sleep_for(edit timers, day) == day
+  expect fired_until(edit timers, 99, ms) == [(3, [('b', day / ms, 0)])]
 }
 
 test "a daily alarm rings once a day" {
@@ -306,8 +279,9 @@ test "a daily alarm rings once a day" {
   timers.set_date(today)
   _ = timers.start_at(:wall, today + day, 'w', period: day)
   for days in 1..=3 {
-    expect timers.sleep_for(day - 10 * ms) == day
-    expect timers.beats_in(10) == [(10 * days, (today + days * day) / ms, 0)]
+    expect sleep_for(edit timers, day - 10 * ms) == day
+    expect fired_until(edit timers, 10 * days, ms)
+      == [(10 * days, [('w', (today + days * day) / ms, 0)])]
   }
 }
 
@@ -315,7 +289,8 @@ test "a fast timer reports each period that's skipped when the date is first set
   var timers = Timers<Char>.new(narrow, 1)
   _ = timers.start_at(:wall, 10 * ms, 'w', period: 10 * ms)
   timers.set_date(today)
-  expect timers.beats_in(10) == [(3, 10, 179_999_999_999), (10, today / ms + 10, 0)]
+  expect fired_until(edit timers, 10, ms)
+    == [(3, [('w', 10, 179_999_999_999)]), (10, [('w', today / ms + 10, 0)])]
 }
 
 // The date is built from the answer, so the test doesn't share the code's division.
@@ -331,9 +306,8 @@ test "periods and missed counts of every size are kept exactly" (seed: u32) {
 
       timer = timers.start_at(:wall, deadline, 'w', period)
       timers.set_date(now)
-      var firings = List<Firing<Char>>()
-      timers.handle_interrupt(firing => firings.push(firing))
-      expect firings == [Firing { timer, tag: 'w', clock: :wall, deadline, now, missed }]
+      expect collect(edit timers)
+        == [Firing { timer, tag: 'w', clock: :wall, deadline, now, missed }]
       expect timers.time_left(timer) == period - late and timers.cancel(timer)
     }
   }
@@ -351,11 +325,8 @@ test "a wait of any length takes one interrupt, or one sleep, if the hardware ca
   with Hardware, Simulation = Board.new(limits) {
     var timers = Timers<Char>.new(limits, 1)
     _ = timers.start_after(:boot, delay, 'b')
-    expect timers.sleep_for(0) == delay
+    expect sleep_for(edit timers, 0) == delay
     expect Simulation.wait_for_interrupt(limits.max_delay) and Simulation.elapsed() == delay
-
-    var fired = 0
-    timers.handle_interrupt(_ => fired += 1)
-    expect fired == 1 and not Simulation.wait_for_interrupt(limits.max_delay)
+    expect collect(edit timers).size == 1 and not Simulation.wait_for_interrupt(limits.max_delay)
   }
 }

@@ -9,6 +9,8 @@ import tickless/simulator { Simulation }
 
 pub const second = 1_000_000_000
 pub const ms = 1_000_000
+pub const day = 86_400 * second
+pub const today = 1_800_000_000 * second  // A date in January 2027.
 
 // A tick is a millisecond, and the alarm rings just when it's asked to, for up to a year.
 pub const limits = Limits {
@@ -17,6 +19,9 @@ pub const limits = Limits {
   min_delay: 0,
   max_delay: 365 * 86_400_000,
 }
+
+// A tick is a millisecond, and the counter wraps after 256 of them.
+pub const narrow = Limits { ticks_per_second: 1000, counter_bits: 8, min_delay: 3, max_delay: 100 }
 
 // Goes in front of a board. Each operation spends its ticks first, and then acts.
 pub data SlowDriver { read_time: Ticks = 0, set_time: Ticks = 0, stop_time: Ticks = 0 }
@@ -48,6 +53,9 @@ pub fn collect(edit timers: Timers<Char>) -> List<Firing<Char>> {
 // The tag, the deadline and the missed periods of a firing.
 pub type Beat = (Char, Int, Int)
 
+// What the steady clock showed at an interrupt, and what fired in it.
+pub type Interrupt = (Int, List<Beat>)
+
 // Like `collect`, but returns just the beats.
 pub fn interrupt(edit timers: Timers<Char>, unit: Int = second) -> List<Beat> {
   collect(edit timers).map(firing => {
@@ -56,14 +64,10 @@ pub fn interrupt(edit timers: Timers<Char>, unit: Int = second) -> List<Beat> {
   })
 }
 
-// Stays awake until the steady clock shows `end`, and returns the time and the firings of each
-// interrupt, even one that fired nothing. A tick has to be a millisecond.
-pub fn run_until(
-  edit timers: Timers<Char>,
-  end: Int,
-  unit: Int = second,
-) -> List<(Int, List<Beat>)> {
-  var interrupts = List<(Int, List<Beat>)>()
+// Stays awake until the steady clock shows `end`, and returns each interrupt, even one that fired
+// nothing. A tick has to be a millisecond.
+pub fn run_until(edit timers: Timers<Char>, end: Int, unit: Int = second) -> List<Interrupt> {
+  var interrupts = List<Interrupt>()
   while Simulation.wait_for_interrupt(u64(end * unit / ms) - Simulation.elapsed()) {
     now = Int(Simulation.elapsed()) * ms
     expect now % unit == 0
@@ -74,11 +78,7 @@ pub fn run_until(
 }
 
 // Like `run_until`, but leaves out the interrupts that fired nothing, which a narrow board needs.
-pub fn fired_until(
-  edit timers: Timers<Char>,
-  end: Int,
-  unit: Int = second,
-) -> List<(Int, List<Beat>)> {
+pub fn fired_until(edit timers: Timers<Char>, end: Int, unit: Int = second) -> List<Interrupt> {
   run_until(edit timers, end, unit).filter(((_, beats)) => not beats.is_empty())
 }
 

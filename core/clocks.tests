@@ -1,3 +1,5 @@
+import time
+
 type Rate = u64 where it >= 1
 type Width = Int where 1 <= it <= 64
 
@@ -60,4 +62,10 @@ test "a wait ends on the first tick that covers it" (rate: Rate, start: u32, wai
   } else {
     expect exact_nanos(u64.max_value(), rate) < target
   }
+}
+
+test "the latest date is the start of 2200, and the latest waking is the start of 2250" {
+  ms = 1_000_000
+  expect time.format(Moment.from_ms(latest_date / ms)).starts_with("2200-01-01T00:00:00")
+  expect time.format(Moment.from_ms(latest_waking / ms)).starts_with("2250-01-01T00:00:00")
 }

@@ -1,4 +1,4 @@
-// Putting off a pending timer.
+// Putting off a pending timer. What a new date then does to a hold is in set_date_holds.tests.
 
 import tickless { ClockId, Firing, Timers }
 import tickless/hardware { Hardware, Limits }
@@ -179,47 +179,6 @@ test "a repeating relative timer on the wall clock can be put off for any number
   expect timers.put_off(a, 95 * second)
   timers.set_date(0)
   expect run_until(edit timers, 100) == [(95, [('A', 10, 8)]), (100, [('A', 100, 0)])]
-}
-
-// It owes 1,600 s, and is held until 1,730 s. It goes back for a date before 1,400 s.
-test "a new date only moves a hold if it would leave more than two periods to go" {
-  (date, left, beat) = each(
-    (9000, 0, ('A', 1600, 74)),
-    (1800, 0, ('A', 1600, 2)),
-    (1700, 30, ('A', 1600, 1)),
-    (1530, 200, ('A', 1600, 1)),
-    (1499, 180, ('A', 1600, 0)),
-    (1400, 200, ('A', 1600, 0)),
-    (1399, 180, ('A', 1400, 1)),
-    (0, 1000, ('A', 1000, 0)),
-  )
-
-  var timers = Timers<Char>.new(limits, 1)
-  a = start_appointment(edit timers, 'A')
-  expect jump_to(edit timers, 1550) == [('A', 1000, 5)]
-  expect timers.put_off(a, 180 * second)
-  timers.set_date(date * second)
-  expect timers.time_left(a) == left * second
-  expect run_until(edit timers, left) == [(left, [beat])]
-}
-
-test "an appointment that goes back is still held, if that's within two periods of its first" {
-  var timers = Timers<Char>.new(limits, 1)
-  a = start_appointment(edit timers, 'A')
-  expect jump_to(edit timers, 1000) == [('A', 1000, 0)]
-  expect timers.put_off(a, 150 * second)
-  timers.set_date(500 * second)
-  expect run_until(edit timers, 700) == [(650, [('A', 1000, 1)]), (700, [('A', 1200, 0)])]
-}
-
-test "deadlines that an appointment is held past don't count as reported" {
-  var timers = Timers<Char>.new(limits, 1)
-  a = start_appointment(edit timers, 'A')
-  expect jump_to(edit timers, 1000) == [('A', 1000, 0)]
-  timers.set_date(9000 * second)
-  expect timers.put_off(a, 50 * second)
-  timers.set_date(950 * second)
-  expect run_until(edit timers, 250) == [(150, [('A', 1100, 0)]), (250, [('A', 1200, 0)])]
 }
 
 test "a one-shot appointment keeps its new time, however far the date goes back" {

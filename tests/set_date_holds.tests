@@ -3,7 +3,7 @@
 import tickless { TimerId, Timers }
 import tickless/hardware { Hardware }
 import tickless/simulator { Board, Simulation }
-import ./helpers { interrupt, limits, run_until, second, sleep_for }
+import ./helpers { jump_to, limits, run_until, second, sleep_for, start_appointment }
 
 with Hardware, Simulation = Board.new(limits)
 
@@ -77,4 +77,45 @@ test "a hold ends if it would last no later than the next deadline" {
   expect timers.time_left(a) == 5 * second
   timers.set_date(960 * second)
   expect timers.time_left(a) == left
+}
+
+// It owes 1,600 s, and is held until 1,730 s. It goes back for a date before 1,400 s.
+test "a new date only moves a hold if it would leave more than two periods to go" {
+  (date, left, beat) = each(
+    (9000, 0, ('A', 1600, 74)),
+    (1800, 0, ('A', 1600, 2)),
+    (1700, 30, ('A', 1600, 1)),
+    (1530, 200, ('A', 1600, 1)),
+    (1499, 180, ('A', 1600, 0)),
+    (1400, 200, ('A', 1600, 0)),
+    (1399, 180, ('A', 1400, 1)),
+    (0, 1000, ('A', 1000, 0)),
+  )
+
+  var timers = Timers<Char>.new(limits, 1)
+  a = start_appointment(edit timers, 'A')
+  expect jump_to(edit timers, 1550) == [('A', 1000, 5)]
+  expect timers.put_off(a, 180 * second)
+  timers.set_date(date * second)
+  expect timers.time_left(a) == left * second
+  expect run_until(edit timers, left) == [(left, [beat])]
+}
+
+test "an appointment that goes back is still held, if that's within two periods of its first" {
+  var timers = Timers<Char>.new(limits, 1)
+  a = start_appointment(edit timers, 'A')
+  expect jump_to(edit timers, 1000) == [('A', 1000, 0)]
+  expect timers.put_off(a, 150 * second)
+  timers.set_date(500 * second)
+  expect run_until(edit timers, 700) == [(650, [('A', 1000, 1)]), (700, [('A', 1200, 0)])]
+}
+
+test "deadlines that an appointment is held past don't count as reported" {
+  var timers = Timers<Char>.new(limits, 1)
+  a = start_appointment(edit timers, 'A')
+  expect jump_to(edit timers, 1000) == [('A', 1000, 0)]
+  timers.set_date(9000 * second)
+  expect timers.put_off(a, 50 * second)
+  timers.set_date(950 * second)
+  expect run_until(edit timers, 250) == [(150, [('A', 1100, 0)]), (250, [('A', 1200, 0)])]
 }

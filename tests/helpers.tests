@@ -3,7 +3,7 @@
 // A helper that reports firings counts in seconds, or in the `unit` that it's given, and fails if a
 // time isn't a whole number of those. Other times are in nanoseconds, as the core's are.
 
-import tickless { Firing, Nanos, TimerId, Timers }
+import tickless { ClockId, Firing, Nanos, TimerId, Timers }
 import tickless/hardware { Hardware, Limits, Ticks }
 import tickless/simulator { Simulation }
 
@@ -108,4 +108,9 @@ pub fn start_appointment(edit timers: Timers<Char>, tag: Char) -> TimerId {
 pub fn jump_to(edit timers: Timers<Char>, seconds: Int) -> List<Beat> {
   timers.set_date(seconds * second)
   if Simulation.wait_for_interrupt(0) { interrupt(edit timers) } else { [] }
+}
+
+// The steady, wall and boot clocks.
+pub fn readings(edit timers: Timers<Char>) -> List<Nanos> {
+  ClockId.all.map(clock => timers.now(clock))
 }

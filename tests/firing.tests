@@ -1,9 +1,9 @@
 // Starting a timer, when it fires, and in what order.
 
-import tickless { Firing, Timers }
+import tickless { ClockId, Firing, Timers }
 import tickless/hardware { Hardware, Limits }
 import tickless/simulator { Board, Simulation }
-import ./helpers { collect, fired_until, ms, narrow, sleep_for }
+import ./helpers { collect, fired_until, limits, ms, narrow, run_until, second, sleep_for }
 
 with Hardware, Simulation = Board.new(narrow, counter: 250)
 
@@ -84,4 +84,15 @@ test "a timer that can't be kept is refused" {
   far_off = timers.start_at(:steady, Int.max_value(), 'b')
   expect timers.start_at(:steady, 0, 'c') fails :full
   expect fired_until(edit timers, 1000, ms).is_empty() and timers.cancel(far_off)
+}
+
+test "a full core says so, unless the delay is out of range too"
+    with Hardware, Simulation = Board.new(limits) {
+  var timers = Timers<Char>.new(limits, 1)
+  a = timers.start_at(:steady, 10 * second, 'A', period: 10 * second)
+  expect run_until(edit timers, 10) == [(10, [('A', 10, 0)])]
+  clock = each(ClockId.all)
+  expect timers.start_after(clock, second, 'B') fails :full
+  expect timers.start_after(clock, 9_223_372_036_854_775_807, 'B') fails :out_of_range
+  expect timers.time_left(a) == 10 * second
 }

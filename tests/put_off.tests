@@ -189,3 +189,14 @@ test "a one-shot appointment keeps its new time, however far the date goes back"
   timers.set_date(0)
   expect run_until(edit timers, 10_000) == [(9050, [('A', 9050, 0)])]
 }
+
+test "a sleep uses up a hold on the boot clock, and not one on the steady clock" {
+  var timers = Timers<Char>.new(limits, 2)
+  a = timers.start_at(:boot, 10 * second, 'A', period: 10 * second)
+  b = timers.start_at(:steady, 10 * second, 'B', period: 10 * second)
+  expect timers.put_off(a, 25 * second) and timers.put_off(b, 25 * second)
+  expect sleep_for(edit timers, 20 * second) == 25 * second
+  expect timers.time_left(a) == 5 * second and timers.time_left(b) == 25 * second
+  expect run_until(edit timers, 5) == [(5, [('A', 10, 1)])] and timers.now(:boot) == 25 * second
+  expect timers.time_left(a) == 5 * second and timers.time_left(b) == 20 * second
+}

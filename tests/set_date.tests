@@ -1,9 +1,9 @@
 // Setting the date: what it moves, what it leaves alone, and which dates are refused.
 
-import tickless { Timers, latest_date }
+import tickless { Firing, Timers, latest_date }
 import tickless/hardware { Hardware }
 import tickless/simulator { Board, Simulation }
-import ./helpers { Interrupt, fired_until, ms, narrow, today }
+import ./helpers { Interrupt, collect, fired_until, limits, ms, narrow, second, sleep_for, today }
 
 with Hardware, Simulation = Board.new(narrow, counter: 250)
 
@@ -56,4 +56,19 @@ test "a date that's too late is refused" {
   var timers = Timers<Char>.new(narrow, 0)
   expect timers.set_date(latest_date + 1) fails :out_of_range
   expect timers.now(:wall) == 0
+}
+
+test "a delay on the wall clock counts a sleep, and reports on the boot clock"
+    with Hardware, Simulation = Board.new(limits) {
+  var timers = Timers<Char>.new(limits, 1)
+  timers.set_date(1000 * second)
+  timer = timers.start_after(:wall, 10 * second, 'A')
+  expect sleep_for(edit timers, 4 * second) == 10 * second
+  timers.set_date(5000 * second)
+  expect timers.time_left(timer) == 6 * second
+
+  expect Simulation.wait_for_interrupt(100_000) and Simulation.elapsed() == 6000
+  now = 10 * second
+  expect collect(edit timers)
+    == [Firing { timer, tag: 'A', clock: :boot, deadline: now, now, missed: 0 }]
 }

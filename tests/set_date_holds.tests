@@ -119,3 +119,26 @@ test "deadlines that an appointment is held past don't count as reported" {
   timers.set_date(950 * second)
   expect run_until(edit timers, 250) == [(150, [('A', 1100, 0)]), (250, [('A', 1200, 0)])]
 }
+
+test "a put-off that ends no later than the next deadline makes no hold" {
+  (delay, left, missed) = each((10, 1, 0), (11, 11, 1))
+  var timers = Timers<Char>.new(limits, 1)
+  a = timers.start_at(:wall, 0, 'A', period: 10 * second)
+  expect jump_to(edit timers, 1000) == [('A', 0, 100)]
+  expect timers.put_off(a, delay * second)
+  timers.set_date(989 * second)
+  expect timers.time_left(a) == left * second
+  expect run_until(edit timers, left) == [(left, [('A', 990, missed)])]
+  expect timers.now(:wall) == (989 + left) * second
+}
+
+test "a hold that keeps its time keeps its slack" {
+  var timers = Timers<Char>.new(limits, 1)
+  a = timers.start_at(:wall, 0, 'A', period: 10 * second, slack: 3 * second)
+  expect jump_to(edit timers, 1000) == [('A', 0, 100)]
+  expect timers.put_off(a, 20 * second)
+  timers.set_date(989 * second)
+  expect timers.time_left(a) == 20 * second and sleep_for(edit timers, 0) == 23 * second
+  expect run_until(edit timers, 23) == [(23, [('A', 990, 2)])]
+  expect timers.now(:wall) == 1012 * second and timers.time_left(a) == 8 * second
+}

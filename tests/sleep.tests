@@ -3,7 +3,10 @@
 import tickless { ClockId, Timers, latest_date }
 import tickless/hardware { Hardware }
 import tickless/simulator { Board, Simulation }
-import ./helpers { Interrupt, day, expect_no_sleep, fired_until, ms, narrow, sleep_for, today }
+import ./helpers {
+  Interrupt, day, expect_no_sleep, fired_until, limits, ms, narrow, readings, second, sleep_for,
+  today,
+}
 
 with Hardware, Simulation = Board.new(narrow, counter: 250)
 
@@ -81,4 +84,15 @@ test "a daily alarm rings once a day" {
     expect fired_until(edit timers, 10 * days, ms)
       == [(10 * days, [('w', (today + days * day) / ms, 0)])]
   }
+}
+
+test "the last sleep that counts ends at the start of 2250"
+    with Hardware, Simulation = Board.new(limits) {
+  var timers = Timers<Char>.new(limits, 0)
+  timers.set_date(7_258_118_400 * second)
+  longest = 1_577_836_800 * second
+  expect sleep_for(edit timers, longest + 1) fails :out_of_range
+  expect readings(edit timers) == [0, 7_258_118_400 * second, 0]
+  expect sleep_for(edit timers, longest) is none
+  expect readings(edit timers) == [0, 8_835_955_200 * second, longest]
 }

@@ -20,7 +20,7 @@ pub spec fn Timers.schedule_of(self, id: TimerId) -> Schedule<Tag>? {
   :pending(Timer { serial, clock, first, deadline, period, tag }) =
     try @slots.get(id.slot) else return none
   if serial != id.serial { return none }
-  Entry { deadline: due_at, slack, is_quiet, .. } = try @queues[Int(clock)].entry_of(id.slot)
+  Entry { due_at, slack, is_quiet, .. } = try @queues[Int(clock)].entry_of(id.slot)
   held_for = due_at - deadline
   Schedule { clock, first, deadline, period, tag, slack, wakes: not is_quiet, held_for }
 }

@@ -138,7 +138,7 @@ pub unique type Timers<Tag: Plain> {
   // The claims about the alarm go by these limits, so they have to stay the ones given to `new`.
   claim every method { @alarm.limits == old @alarm.limits }
 
-  // Once a timer is urgent, no run of calls can put off its interrupt. `put_off` claims the same of
+  // Once a timer is urgent, no run of calls can delay its interrupt. `put_off` claims the same of
   // all but the timer that it moves.
   claim every pub method except [handle_interrupt, put_off] {
     every id: TimerId {
@@ -296,7 +296,7 @@ pub fn Timers.start_at(
   @slots[slot] = :pending(Timer { serial, clock, first: deadline, deadline, period, tag })
 
   is_soonest =
-    @queues[Int(clock)].insert(Entry { deadline, serial, slot, slack, is_quiet: not wakes })
+    @queues[Int(clock)].insert(Entry { due_at: deadline, serial, slot, slack, is_quiet: not wakes })
 
   // Otherwise the alarm is already aimed at a timer on this clock that's urgent no later.
   proof if not is_soonest and (old self).is_armed() {
@@ -404,7 +404,7 @@ pub fn Timers.put_off(edit self, id: TimerId, delay: Nanos) -> Bool fails Refusa
       and (was.period is none or schedule.continues(was))
   }
 
-  // It holds up no interrupt for an urgent timer that it doesn't move.
+  // It delays no interrupt for an urgent timer that it doesn't move.
   claim every other: TimerId {
     if (old self).is_urgent(other, old @clocks)
         and identical(@schedule_of(other), (old self).schedule_of(other)) {
@@ -416,7 +416,7 @@ pub fn Timers.put_off(edit self, id: TimerId, delay: Nanos) -> Bool fails Refusa
   clock = timer.clock
   now = @now(clock)
   new_time = now.checked_add(delay) else fail Refusal.out_of_range
-  if new_time <= @queues[Int(clock)].get(id.slot).deadline { return true }
+  if new_time <= @queues[Int(clock)].get(id.slot).due_at { return true }
 
   if timer.period is some(period) {
     if clock is :wall and new_time > latest_hold(timer.first, period, now) {
@@ -447,7 +447,7 @@ pub fn Timers.time_left(edit self, id: TimerId) -> Nanos? uses Hardware {
   }
 
   clock = (try @pending(id)).clock
-  due_at = @queues[Int(clock)].get(id.slot).deadline
+  due_at = @queues[Int(clock)].get(id.slot).due_at
   max(due_at - @now(clock), 0)
 }
 
@@ -535,8 +535,8 @@ pub fn Timers.handle_interrupt(edit self, fire: fn(Firing<Tag>)) uses Hardware {
 // If that time would take a clock into the year 2250, this fails, and runs on without counting it.
 //
 // If any timer is urgent, or is by the time that the alarm has been stopped, this returns without
-// calling `power_down`. Sleeping loses the alarm, so an idle loop could otherwise put that timer's
-// interrupt off forever.
+// calling `power_down`. Sleeping loses the alarm, so an idle loop could otherwise delay that
+// timer's interrupt forever.
 pub fn Timers.sleep(edit self, power_down: fn(Nanos?) -> Nanos) fails Refusal uses Hardware {
   claim @has_same_timers(old self)
 
@@ -687,7 +687,7 @@ fn Timers.bring_appointments_back(edit self, old_date: Nanos, date: Nanos) {
       }
     }
 
-    Entry { deadline: due_at, slot, .. } = @queues[wall].at(position)
+    Entry { due_at, slot, .. } = @queues[wall].at(position)
     :pending(timer) = @slots[slot] else panic("a queue only has pending timers")
     prove @schedule_of(TimerId { slot, serial: timer.serial }) is some(schedule)
       and schedule.clock == :wall
@@ -713,9 +713,9 @@ fn Timers.bring_appointments_back(edit self, old_date: Nanos, date: Nanos) {
 fn Timers.most_overdue(self, times: Clocks) -> (ClockId, Entry)? {
   claim if result is some((on, first)) {
     @queues[Int(on)].first() == first
-      and first.deadline <= times.now(on)
+      and first.due_at <= times.now(on)
       and @is_due(TimerId { slot: first.slot, serial: first.serial }, times)
-      and @has_none_ahead_of(times.now(on) - first.deadline, first.serial, times)
+      and @has_none_ahead_of(times.now(on) - first.due_at, first.serial, times)
   } else {
     every id: TimerId { not @is_due(id, times) }
   }
@@ -725,7 +725,7 @@ fn Timers.most_overdue(self, times: Clocks) -> (ClockId, Entry)? {
     invariant best.0 <= 0
     invariant if found is some((on, first)) {
       @queues[Int(on)].first() == first
-        and best.0 == first.deadline - times.now(on)
+        and best.0 == first.due_at - times.now(on)
         and best.1 == first.serial
     } else {
       best == (0, Int.max_value())
@@ -739,7 +739,7 @@ fn Timers.most_overdue(self, times: Clocks) -> (ClockId, Entry)? {
     }
 
     entry = @queues[Int(clock)].first() else continue
-    rank = (entry.deadline - times.now(clock), entry.serial)
+    rank = (entry.due_at - times.now(clock), entry.serial)
     if rank < best { (found, best) = (some((clock, entry)), rank) }
   }
 
@@ -748,10 +748,10 @@ fn Timers.most_overdue(self, times: Clocks) -> (ClockId, Entry)? {
 
 // Ends or postpones the most overdue timer, and returns its firing.
 fn Timers.take_due(edit self, times: Clocks) -> Firing<Tag>? {
-  // A firing is for an entry of its own clock's queue, whose deadline that clock has reached.
+  // A firing is for an entry of its own clock's queue, which is due by that clock.
   claim if result is some(firing) {
     (old @queues)[Int(firing.clock)].first() is some(entry)
-      and firing.deadline <= entry.deadline <= firing.now
+      and firing.deadline <= entry.due_at <= firing.now
       and firing.now == times.now(firing.clock)
   }
 

@@ -22,7 +22,7 @@ proof fn queue_has_first_urgent<Tag: Plain>(timers: Timers<Tag>, clock: ClockId,
     if timers.queues[Int(clock)].entry_of(slot) is some(entry) {
       timers.schedule_of(TimerId { slot, serial: entry.serial }) is some(schedule)
         and schedule.clock == clock
-        and schedule.due_at() == entry.deadline
+        and schedule.due_at() == entry.due_at
         and schedule.slack == entry.slack
         and schedule.wakes != entry.is_quiet
     }

@@ -24,31 +24,31 @@ pub spec fn Alarm.reach(self) -> Int {
 
 pub fn Alarm.new(limits: Limits) -> Alarm { Alarm { limits } }
 
-// Arranges an interrupt on the tick that's due, or on the way to it. With nothing due, the alarm
-// still has to ring often enough for the core to see each wrap of the counter.
-pub fn Alarm.aim(edit self, now: Ticks, due: Ticks?) {
-  require if due is some(tick) { tick >= now }
+// Arranges an interrupt on the first tick at which a timer is urgent, or on the way to it. With no
+// such tick, the alarm still has to ring often enough for the core to see each wrap of the counter.
+pub fn Alarm.aim(edit self, now: Ticks, urgent: Ticks?) {
+  require if urgent is some(tick) { tick >= now }
   claim before Hardware.set_alarm(delay) { old @limits.min_delay <= delay <= old @limits.max_delay }
 
   // The alarm can't sleep through a turn of the counter.
   claim before Hardware.set_alarm(delay) { delay <= 1 << (old @limits.counter_bits - 1) }
 
-  // It isn't set for after the tick that's due, unless the hardware can't ring sooner.
+  // It isn't set for after the urgent tick, unless the hardware can't ring sooner.
   claim before Hardware.set_alarm(delay) {
-    if due is some(tick) { now + delay <= tick or delay == old @limits.min_delay }
+    if urgent is some(tick) { now + delay <= tick or delay == old @limits.min_delay }
   }
 
-  // It's only off if nothing is due and the counter has 64 bits, and otherwise it rings in time.
-  claim (@rings_at is none) == (due is none and @limits.counter_bits == 64)
+  // It's only off if there's no such tick and the counter has 64 bits. Otherwise it rings in time.
+  claim (@rings_at is none) == (urgent is none and @limits.counter_bits == 64)
   claim if @rings_at is some(ring) { ring <= now + (1 << (@limits.counter_bits - 1)) }
-  claim if due is some(tick) and @rings_at is some(ring) {
+  claim if urgent is some(tick) and @rings_at is some(ring) {
     ring <= max(tick, now + @limits.min_delay)
   }
 
   // It's only set for before that tick if the hardware can't wait that long.
   claim every Hardware.set_alarm(delay) returned _ {
     @set_at == now
-      and if due is some(tick) {
+      and if urgent is some(tick) {
         now + delay >= tick or tick > @reach()
       } else {
         now + delay == @reach()
@@ -57,11 +57,11 @@ pub fn Alarm.aim(edit self, now: Ticks, due: Ticks?) {
 
   // One that would be early is only left alone if it has rung already.
   claim if Hardware.set_alarm never called and @rings_at is some(ring) {
-    ring <= now or (due is some(tick) and ring >= tick)
+    ring <= now or (urgent is some(tick) and ring >= tick)
   }
 
-  // Once the tick has come, no number of calls can put the alarm off.
-  claim if due == now { @rings_no_later_than(old self) }
+  // Once the tick has come, no number of calls can delay the alarm.
+  claim if urgent == now { @rings_no_later_than(old self) }
 
   // rings_at is what the hardware was told.
   claim Hardware.set_alarm.calls.size <= 1
@@ -69,10 +69,10 @@ pub fn Alarm.aim(edit self, now: Ticks, due: Ticks?) {
   claim (Hardware.stop_alarm called) == (@rings_at is none)
   claim Hardware.set_alarm called or @rings_at is none or @rings_at == old @rings_at
 
-  if due is some(tick) {
+  if urgent is some(tick) {
     delay = first_delay(tick - now, @limits)
 
-    // Setting it again would only make it later, and a stream of calls could put it off forever.
+    // Setting it again would only make it later, and a stream of calls could delay it forever.
     if @rings_at is some(ring) and (ring <= now or tick <= ring <= i128(now) + delay) { return }
     @set(now, delay)
   } else if @limits.counter_bits < 64 {

@@ -9,12 +9,12 @@ fn next_ring() -> Ticks? {
   if Simulation.wait_for_interrupt(1_000_000) { Simulation.elapsed() } else { none }
 }
 
-// The tick of each interrupt that it takes to reach `due`.
-fn rings_until(due: Ticks, limits: Limits) -> List<Ticks> {
+// The tick of each interrupt that it takes to reach the urgent one.
+fn rings_until(urgent: Ticks, limits: Limits) -> List<Ticks> {
   with Hardware, Simulation = Board.new(limits) {
     var alarm = Alarm.new(limits), rings = List<Ticks>()
-    while Simulation.elapsed() < due {
-      alarm.aim(Simulation.elapsed(), due)
+    while Simulation.elapsed() < urgent {
+      alarm.aim(Simulation.elapsed(), urgent)
       rings.push(next_ring() else panic("the alarm wasn't set"))
       alarm.forget()
     }
@@ -34,16 +34,16 @@ test "a wait is fitted to the alarm's limits" {
 test "a wait takes the fewest alarms, and ends as soon as any could" {
   for shortest in 0..=6 {
     for longest in max(shortest, 1)..=8 {
-      for due in 1..=30 {
-        rings = rings_until(u64(due), limits_of(u64(shortest), u64(longest)))
-        expect rings.size == due.ceil_div(longest)
-        expect rings.last() == u64(max(due, rings.size * shortest))
+      for urgent in 1..=30 {
+        rings = rings_until(u64(urgent), limits_of(u64(shortest), u64(longest)))
+        expect rings.size == urgent.ceil_div(longest)
+        expect rings.last() == u64(max(urgent, rings.size * shortest))
       }
     }
   }
 }
 
-test "with nothing due, it only rings for a counter that can wrap" {
+test "with no urgent tick, it only rings for a counter that can wrap" {
   bits = each(1..=64)
   expected: Ticks? = if bits < 64 { min(u64(1) << (bits - 1), 999) } else { none }
   limits = limits_of(1, 999, bits)
@@ -55,7 +55,7 @@ test "with nothing due, it only rings for a counter that can wrap" {
   }
 }
 
-test "aiming again never puts off an alarm that's due" {
+test "aiming again never delays the alarm of an urgent timer" {
   limits = limits_of(10, 100)
   with Hardware, Simulation = Board.new(limits) {
     var alarm = Alarm.new(limits)
@@ -68,13 +68,13 @@ test "aiming again never puts off an alarm that's due" {
 }
 
 test "the alarm follows a tick that moves" {
-  due: Ticks = each(30, 70)
+  urgent: Ticks = each(30, 70)
   limits = limits_of(10, 100)
   with Hardware, Simulation = Board.new(limits) {
     var alarm = Alarm.new(limits)
     alarm.aim(0, 50)
-    alarm.aim(0, due)
-    expect next_ring() == due
+    alarm.aim(0, urgent)
+    expect next_ring() == urgent
   }
 }
 
@@ -92,12 +92,12 @@ test "an alarm that has rung is left alone until it's handled" {
 
 test "the alarm can be aimed past the last tick that the core can count" {
   now = u64.max_value() - 5
-  due: Ticks? = each(none, some(now))
+  urgent: Ticks? = each(none, some(now))
   limits = limits_of(10, 10)
   with Hardware, Simulation = Board.new(limits) {
     var alarm = Alarm.new(limits)
-    alarm.aim(now, due)
-    alarm.aim(now, due)
+    alarm.aim(now, urgent)
+    alarm.aim(now, urgent)
     expect next_ring() == 10
   }
 }

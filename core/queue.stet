@@ -1,4 +1,4 @@
-// The timers of one clock, with the earliest deadline first.
+// The timers of one clock, with the first to be due at the front.
 //
 // It's a heap that remembers where each timer is, so that any of them can be taken out in
 // logarithmic time. A node has four children, which halves the levels that a binary heap would
@@ -13,18 +13,13 @@ import ./clocks { Nanos }
 // Says which timer an entry is for. It's below the queue's capacity.
 pub type Slot = u32
 
-// `deadline` is when the timer is due. A quiet timer doesn't wake a sleeping machine.
-pub data Entry {
-  deadline: Nanos,
-  serial: Int,
-  slot: Slot,
-  slack: Nanos = 0,
-  is_quiet: Bool = false,
-}
+// A queue only knows when a timer is due, which is after its deadline if it's being held. A quiet
+// timer doesn't wake a sleeping machine.
+pub data Entry { due_at: Nanos, serial: Int, slot: Slot, slack: Nanos = 0, is_quiet: Bool = false }
 
-// Of two entries with the same deadline, the one with the lower serial number comes first.
+// Of two entries that are due together, the one with the lower serial number comes first.
 pub spec fn Entry.is_before(self, other: Entry) -> Bool {
-  @deadline < other.deadline or (@deadline == other.deadline and @serial < other.serial)
+  @due_at < other.due_at or (@due_at == other.due_at and @serial < other.serial)
 }
 
 // The heap is entries[..size]. A slot's position only means anything while the slot is queued.
@@ -78,7 +73,7 @@ pub fn Queue.new(capacity: Size) -> Queue {
 
   // Tables of zeros are the quickest to make.
   Queue {
-    entries: List.filled(capacity, Entry { deadline: 0, serial: 0, slot: 0 }),
+    entries: List.filled(capacity, Entry { due_at: 0, serial: 0, slot: 0 }),
     positions: List.filled(capacity, u32(0)),
     summaries: List.filled(capacity, Summary { awake: 0, asleep: 0 }),
   }
@@ -107,7 +102,7 @@ pub fn Queue.get(self, slot: Slot) -> Entry {
   @entries[@positions[slot]]
 }
 
-// Each entry has one position below `size`. They aren't in the order of their deadlines.
+// Each entry has one position below `size`. The positions aren't in order of when they're due.
 pub fn Queue.at(self, position: Size) -> Entry {
   proved require @is_valid() and position < @size
   claim @entry_of(result.slot) == result and not @has_within(position, result.slot)
@@ -153,7 +148,7 @@ pub fn Queue.remove(edit self, slot: Slot) -> Bool {
     _ = @close_up(hole)
     proof if hole > 0 {
       prove (old self).first() is some(was) and @entry_of(was.slot) == was
-      prove @first()?.deadline == (old self).first()?.deadline
+      prove @first()?.due_at == (old self).first()?.due_at
     }
 
     return hole == 0
@@ -166,52 +161,52 @@ pub fn Queue.remove(edit self, slot: Slot) -> Bool {
   hole == 0 or @first_urgent(:awake) != was_urgent_at
 }
 
-// Gives the first entry another deadline.
-pub fn Queue.postpone_first(edit self, deadline: Nanos) {
+// Makes the first entry due at another time.
+pub fn Queue.postpone_first(edit self, due_at: Nanos) {
   require @size > 0
   proved require @is_valid()
   claim (old self).first() is some(first)
-    and @is_changed_from(old self, first.slot, Entry { ..first, deadline })
+    and @is_changed_from(old self, first.slot, Entry { ..first, due_at })
   claim @is_valid()
 
-  @summarize_from(@sift_down(0, Entry { ..@entries[0], deadline }))
+  @summarize_from(@sift_down(0, Entry { ..@entries[0], due_at }))
 }
 
-// Gives the slot's entry a deadline that's no sooner. Returns whether that changed the first time
-// at which an entry is urgent.
-pub fn Queue.postpone(edit self, slot: Slot, deadline: Nanos) -> Bool {
-  proved require @is_valid() and @entry_of(slot) is some(entry) and entry.deadline <= deadline
+// Makes the slot's entry due at a time that's no sooner. Returns whether that changed the first
+// time at which an entry is urgent.
+pub fn Queue.postpone(edit self, slot: Slot, due_at: Nanos) -> Bool {
+  proved require @is_valid() and @entry_of(slot) is some(entry) and entry.due_at <= due_at
   claim (old self).entry_of(slot) is some(was)
-    and @is_changed_from(old self, slot, Entry { ..was, deadline })
+    and @is_changed_from(old self, slot, Entry { ..was, due_at })
   claim @is_valid()
   claim result == (@urgency(:awake) != (old self).urgency(:awake))
 
   was_urgent_at = @first_urgent(:awake)
-  @summarize_from(@sift_down(@positions[slot], Entry { ..@get(slot), deadline }))
+  @summarize_from(@sift_down(@positions[slot], Entry { ..@get(slot), due_at }))
   @first_urgent(:awake) != was_urgent_at
 }
 
-// Gives an entry a deadline that's no later. The entries at later positions stay where they are, so
-// a walk up the positions can call this as it goes, and still meet each entry once.
-pub fn Queue.bring_forward(edit self, position: Size, deadline: Nanos) {
-  proved require @is_valid() and position < @size and deadline <= @at(position).deadline
+// Makes an entry due at a time that's no later. The entries at later positions stay where they are,
+// so a walk up the positions can call this as it goes, and still meet each entry once.
+pub fn Queue.bring_forward(edit self, position: Size, due_at: Nanos) {
+  proved require @is_valid() and position < @size and due_at <= @at(position).due_at
   spec entry = (old self).at(position)
-  claim @is_valid() and @is_changed_from(old self, entry.slot, Entry { ..entry, deadline })
+  claim @is_valid() and @is_changed_from(old self, entry.slot, Entry { ..entry, due_at })
   claim @size == old @size
   claim every slot: Slot {
     @has_within(position + 1, slot) == (old self).has_within(position + 1, slot)
   }
 
-  @sift_up(position, Entry { ..@entries[position], deadline })
+  @sift_up(position, Entry { ..@entries[position], due_at })
   @summarize_from(position)
 }
 
-// Compares (deadline, serial) as a subtraction with a borrow. It doesn't branch, since a processor
+// Compares (due_at, serial) as a subtraction with a borrow. It doesn't branch, since a processor
 // can't predict the answer.
 fn Entry.precedes(self, other: Entry) -> Bool {
   claim result == @is_before(other)
 
-  @deadline - Int(@serial < other.serial) < other.deadline
+  @due_at - Int(@serial < other.serial) < other.due_at
 }
 
 fn parent_of(position: Size) -> Size {

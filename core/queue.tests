@@ -10,45 +10,45 @@ fn drain(edit queue: Queue) -> List<Int> {
   slots
 }
 
-test "entries come out by deadline, and then by serial number" {
+test "entries come out by when they're due, and then by serial number" {
   var queue = Queue.new(4)
-  expect queue.insert(Entry { deadline: 30, serial: 0, slot: 3 })
-  expect queue.insert(Entry { deadline: 10, serial: 1, slot: 2 })
-  expect not queue.insert(Entry { deadline: 10, serial: 2, slot: 1 })
-  expect not queue.insert(Entry { deadline: 20, serial: 3, slot: 0 })
+  expect queue.insert(Entry { due_at: 30, serial: 0, slot: 3 })
+  expect queue.insert(Entry { due_at: 10, serial: 1, slot: 2 })
+  expect not queue.insert(Entry { due_at: 10, serial: 2, slot: 1 })
+  expect not queue.insert(Entry { due_at: 20, serial: 3, slot: 0 })
   expect drain(edit queue) == [2, 1, 0, 3]
 }
 
-test "a deadline that's a nanosecond sooner comes first, however large it is" {
+test "an entry that's due a nanosecond sooner comes first, however late that is" {
   later = each(Int.max_value(), 1_800_000_000_000_000_001, (1 << 53) + 1, 1 << 32, 1)
   var queue = Queue.new(2)
-  _ = queue.insert(Entry { deadline: later, serial: 0, slot: 0 })
-  expect queue.insert(Entry { deadline: later - 1, serial: 1, slot: 1 })
+  _ = queue.insert(Entry { due_at: later, serial: 0, slot: 0 })
+  expect queue.insert(Entry { due_at: later - 1, serial: 1, slot: 1 })
   expect drain(edit queue) == [1, 0]
 }
 
-// With 120 slots the heap gets four levels, and with 50 deadlines it has many ties.
+// With 120 slots the heap gets four levels, and with 50 times to be due at it has many ties.
 test "a queue agrees with a sorted list" (seed: u32) {
   start = each(0, 1 << 62)
   var rng = random.new(seed), queue = Queue.new(120), model = List<Entry>()
   for serial in start..start + 400 {
     delay = rng.below(50)
-    entry = Entry { deadline: start + delay, serial, slot: u32(rng.below(120)) }
+    entry = Entry { due_at: start + delay, serial, slot: u32(rng.below(120)) }
     if model.find_where(other => other.slot == entry.slot) is some(at) {
       if rng.chance(0.4) {
         expect queue.get(entry.slot) == model[at]
         expect queue.remove(entry.slot) == (at == 0)
         _ = model.remove(at)
       } else {
-        model[0].deadline += delay
-        queue.postpone_first(model[0].deadline)
+        model[0].due_at += delay
+        queue.postpone_first(model[0].due_at)
       }
     } else {
-      expect queue.insert(entry) == model.all(other => other.deadline > entry.deadline)
+      expect queue.insert(entry) == model.all(other => other.due_at > entry.due_at)
       model.push(entry)
     }
 
-    model.sort_by(other => (other.deadline, other.serial))
+    model.sort_by(other => (other.due_at, other.serial))
     expect queue.first() == model.first()
   }
 
@@ -62,7 +62,7 @@ test "a removal moves at most one entry for each level of the heap" {
   var queue = Queue.new(size)
   var slots = List.filled_by(size, slot => u32(slot))
   for serial, slot in slots {
-    _ = queue.insert(Entry { deadline: rng.below(1000), serial, slot })
+    _ = queue.insert(Entry { due_at: rng.below(1000), serial, slot })
   }
 
   rng.shuffle(edit slots)
@@ -81,42 +81,41 @@ test "a walk that brings entries forward meets each one once, and leaves them in
   var rng = random.new(seed), queue = Queue.new(120), met = List<Entry>()
   size = rng.below(121)
   for serial in 0..size {
-    _ = queue.insert(Entry { deadline: rng.below(50), serial, slot: u32(serial) })
+    _ = queue.insert(Entry { due_at: rng.below(50), serial, slot: u32(serial) })
   }
 
   for position in 0..size {
     var entry = queue.at(position)
     if rng.chance(0.5) {
-      entry.deadline = rng.below(entry.deadline + 1)
-      queue.bring_forward(position, entry.deadline)
+      entry.due_at = rng.below(entry.due_at + 1)
+      queue.bring_forward(position, entry.due_at)
     }
 
     met.push(entry)
   }
 
-  met.sort_by(entry => (entry.deadline, entry.serial))
+  met.sort_by(entry => (entry.due_at, entry.serial))
   expect drain(edit queue) == met.map(entry => Int(entry.slot))
 }
 
 test "entries that are postponed from anywhere in the heap come out in order" (seed: u32) {
   var rng = random.new(seed), queue = Queue.new(120)
-  var model =
-    List.filled_by(120, at => Entry { deadline: rng.below(50), serial: at, slot: u32(at) })
+  var model = List.filled_by(120, at => Entry { due_at: rng.below(50), serial: at, slot: u32(at) })
   for entry in model { _ = queue.insert(entry) }
   for _ in 0..200 {
     edit entry = model[rng.below(120)]
-    entry.deadline += rng.below(20)
-    _ = queue.postpone(entry.slot, entry.deadline)
+    entry.due_at += rng.below(20)
+    _ = queue.postpone(entry.slot, entry.due_at)
   }
 
-  model.sort_by(entry => (entry.deadline, entry.serial))
+  model.sort_by(entry => (entry.due_at, entry.serial))
   expect drain(edit queue) == model.map(entry => Int(entry.slot))
 }
 
 fn first_urgent_of(entries: [Entry], mode: Mode) -> i128? {
   entries
     .filter(entry => mode is :awake or not entry.is_quiet)
-    .map(entry => min(i128(entry.deadline) + entry.slack, Int.max_value()))
+    .map(entry => min(i128(entry.due_at) + entry.slack, Int.max_value()))
     .min()
 }
 
@@ -127,7 +126,7 @@ test "a queue knows when its first entry is urgent, whatever is done to it" (see
   share_with_options = each(0.5, 0.95, 1.0)
   var rng = random.new(seed), queue = Queue.new(120), model = List<Entry>()
   for serial in 0..400 {
-    var entry = Entry { deadline: start + rng.below(900), serial, slot: u32(rng.below(120)) }
+    var entry = Entry { due_at: start + rng.below(900), serial, slot: u32(rng.below(120)) }
     if serial >= 30 and rng.chance(share_with_options) {
       entry.slack = if rng.chance(0.1) { 0 } else { rng.below(5000) }
       entry.is_quiet = rng.chance(0.7)
@@ -141,17 +140,17 @@ test "a queue knows when its first entry is urgent, whatever is done to it" (see
           expect queue.remove(entry.slot) == (at == 0 or first_urgent_of(model, :awake) != was)
         }
         1 => {
-          model[0].deadline = max(model[0].deadline, entry.deadline)
-          queue.postpone_first(model[0].deadline)
+          model[0].due_at = max(model[0].due_at, entry.due_at)
+          queue.postpone_first(model[0].due_at)
         }
         2 => {
-          model[at].deadline = max(model[at].deadline, entry.deadline)
-          expect queue.postpone(entry.slot, model[at].deadline)
+          model[at].due_at = max(model[at].due_at, entry.due_at)
+          expect queue.postpone(entry.slot, model[at].due_at)
             == (first_urgent_of(model, :awake) != was)
         }
         else => {
-          model[at].deadline = min(model[at].deadline, entry.deadline)
-          queue.bring_forward(queue.positions[entry.slot], model[at].deadline)
+          model[at].due_at = min(model[at].due_at, entry.due_at)
+          queue.bring_forward(queue.positions[entry.slot], model[at].due_at)
         }
       }
     } else {
@@ -159,7 +158,7 @@ test "a queue knows when its first entry is urgent, whatever is done to it" (see
       expect queue.insert(entry) == (first_urgent_of(model, :awake) != was)
     }
 
-    model.sort_by(other => (other.deadline, other.serial))
+    model.sort_by(other => (other.due_at, other.serial))
     for mode in Mode.all {
       expect queue.first_urgent(mode) == first_urgent_of(model, mode)
     }

@@ -1,10 +1,10 @@
-// Finds when the first of a queue's timers is urgent, in a heap that's ordered by deadlines alone.
+// Finds when the first of a queue's timers is urgent, in a heap that's ordered by when they're due.
 //
 // Each position has a summary of the entries at and below it, so the root's has the answer. A
 // change to the heap only touches a path from the root, and the summaries on it are made again.
 //
-// An entry with neither option is urgent at its deadline, before which nothing below it is even
-// due. So it needs no stored summary, and a queue that has only had those stores none at all.
+// An entry with neither option is urgent as soon as it's due, and nothing below it is due any
+// sooner. So it needs no stored summary, and a queue that has only had those stores none at all.
 
 part of queue
 
@@ -26,7 +26,7 @@ fn Summary.get(self, mode: Mode) -> Urgency {
 
 // When the entry is urgent, if it counts in this mode.
 pub spec fn Entry.urgency(self, mode: Mode) -> Int {
-  if mode is :awake or not @is_quiet { min(@deadline + @slack, Int.max_value()) } else { no_time }
+  if mode is :awake or not @is_quiet { min(@due_at + @slack, Int.max_value()) } else { no_time }
 }
 
 // The least urgency of the queue's entries, as `urgency_is_least` shows.
@@ -63,7 +63,7 @@ pub fn Queue.first_urgent(self, mode: Mode) -> Nanos? {
   claim if result is some(time) { time == @urgency(mode) } else { @urgency(mode) == no_time }
 
   if @size == 0 { return none }
-  if not @has_had_options { return @entries[0].deadline }
+  if not @has_had_options { return @entries[0].due_at }
 
   urgency = @summary_at(0).get(mode)
   if urgency == no_time { none } else { Int(urgency) }
@@ -71,7 +71,7 @@ pub fn Queue.first_urgent(self, mode: Mode) -> Nanos? {
 
 fn Entry.has_options(self) -> Bool { @slack > 0 or @is_quiet }
 
-fn Entry.urgent_at(self) -> Nanos { @deadline.saturating_add(@slack) }
+fn Entry.urgent_at(self) -> Nanos { @due_at.saturating_add(@slack) }
 
 fn Entry.summary(self) -> Summary {
   urgent_at = u64(@urgent_at())

@@ -6,7 +6,7 @@ part of queue
 spec fn Queue.urgency_at(self, position: Int, mode: Mode) -> Int {
   if position >= @size { return no_time }
   entry = @entries.get(position) else return no_time
-  if not entry.has_options() { return entry.deadline }
+  if not entry.has_options() { return entry.due_at }
   summary = @summaries.get(position) else return no_time
   summary.get(mode)
 }
@@ -63,10 +63,10 @@ spec fn Queue.differs_only_above(self, before: Queue, low: Int) -> Bool {
     and every i in 0..@entries.size { is_above(i, low) or @entries[i] == before.entries[i] }
 }
 
-// A time that a position's deadline and summary are both within bounds the summaries above it too.
+// If a position's entry is due by this time, and its summary is no later, nor is the root's.
 proof fn root_is_within(queue: Queue, mode: Mode, position: Int, time: Int) {
   require queue.is_valid(), 0 <= position < queue.size
-  require queue.entries[position].deadline <= time, queue.urgency_at(position, mode) <= time
+  require queue.entries[position].due_at <= time, queue.urgency_at(position, mode) <= time
   decreases position
   claim queue.urgency_at(0, mode) <= time
 

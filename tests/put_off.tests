@@ -122,7 +122,7 @@ test "the alarm follows at once when the only urgent timer is put off" {
   expect run_until(edit timers, 100) == [(5, [('A', 5, 0)])]
 }
 
-test "putting one timer off again and again doesn't hold up another's alarm" {
+test "putting one timer off again and again doesn't delay another's alarm" {
   slow_alarm = Limits { ..limits, min_delay: 3000 }
   with Hardware, Simulation = Board.new(slow_alarm) {
     var timers = Timers<Char>.new(slow_alarm, 2)

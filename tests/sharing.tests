@@ -133,7 +133,7 @@ test "a relative timer has its slack too, and a new date uses none of it" {
   expect run_until(edit timers, 100) == [(35, [('A', 15, 0), ('B', 16, 0)])]
 }
 
-test "a stream of calls doesn't put off the alarm of a timer that's urgent" {
+test "a stream of calls doesn't delay the alarm of a timer that's urgent" {
   slow_alarm = Limits { ..limits, min_delay: 3000 }
   with Hardware, Simulation = Board.new(slow_alarm) {
     var timers = Timers<Char>.new(slow_alarm, 2)

@@ -23,7 +23,7 @@ test "sleep counts for wall and boot timers, and not for steady ones" {
     == [(13, [('r', 500, 0)]), (30, [('s', 30, 0)]), (50, [('b', 1050, 0)]), (60, [('w', 1060, 0)])]
 }
 
-test "a steady timer only keeps the machine awake once it's due" {
+test "a steady timer only keeps the machine awake once it's urgent" {
   var timers = Timers<Char>.new(narrow, 1)
   _ = timers.start_after(:steady, 30 * ms, 's')
   expect sleep_for(edit timers, 1000 * ms) is none

@@ -20,9 +20,9 @@ pub spec fn Timers.schedule_of(self, id: TimerId) -> Schedule<Tag>? {
   :pending(Timer { serial, clock, first, deadline, period, tag }) =
     try @slots.get(id.slot) else return none
   if serial != id.serial { return none }
-  Entry { due_at, slack, is_quiet, .. } = try @queues[Int(clock)].entry_of(id.slot)
+  Entry { due_at, slack, wakes, .. } = try @queues[Int(clock)].entry_of(id.slot)
   held_for = due_at - deadline
-  Schedule { clock, first, deadline, period, tag, slack, wakes: not is_quiet, held_for }
+  Schedule { clock, first, deadline, period, tag, slack, wakes, held_for }
 }
 
 pub spec fn Schedule.due_at(self) -> Int { @deadline + @held_for }

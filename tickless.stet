@@ -295,8 +295,7 @@ pub fn Timers.start_at(
   @next_serial += 1
   @slots[slot] = :pending(Timer { serial, clock, first: deadline, deadline, period, tag })
 
-  is_soonest =
-    @queues[Int(clock)].insert(Entry { due_at: deadline, serial, slot, slack, is_quiet: not wakes })
+  is_soonest = @queues[Int(clock)].insert(Entry { due_at: deadline, serial, slot, slack, wakes })
 
   // Otherwise the alarm is already aimed at a timer on this clock that's urgent no later.
   proof if not is_soonest and (old self).is_armed() {

@@ -24,7 +24,7 @@ proof fn queue_has_first_urgent<Tag: Plain>(timers: Timers<Tag>, clock: ClockId,
         and schedule.clock == clock
         and schedule.due_at() == entry.due_at
         and schedule.slack == entry.slack
-        and schedule.wakes != entry.is_quiet
+        and schedule.wakes == entry.wakes
     }
   }
 }

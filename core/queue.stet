@@ -13,9 +13,8 @@ import ./clocks { Nanos }
 // Says which timer an entry is for. It's below the queue's capacity.
 pub type Slot = u32
 
-// A queue only knows when a timer is due, which is after its deadline if it's being held. A quiet
-// timer doesn't wake a sleeping machine.
-pub data Entry { due_at: Nanos, serial: Int, slot: Slot, slack: Nanos = 0, is_quiet: Bool = false }
+// A queue only knows when a timer is due, which is after its deadline if it's being held.
+pub data Entry { due_at: Nanos, serial: Int, slot: Slot, slack: Nanos = 0, wakes: Bool = true }
 
 // Of two entries that are due together, the one with the lower serial number comes first.
 pub spec fn Entry.is_before(self, other: Entry) -> Bool {
@@ -73,7 +72,7 @@ pub fn Queue.new(capacity: Size) -> Queue {
 
   // Tables of zeros are the quickest to make.
   Queue {
-    entries: List.filled(capacity, Entry { due_at: 0, serial: 0, slot: 0 }),
+    entries: List.filled(capacity, Entry { due_at: 0, serial: 0, slot: 0, wakes: false }),
     positions: List.filled(capacity, u32(0)),
     summaries: List.filled(capacity, Summary { awake: 0, asleep: 0 }),
   }
@@ -220,7 +219,6 @@ fn Queue.close_up(edit self, hole: Size) -> Size {
   proved require @is_ordered() and hole < @size
   claim @is_ordered() and @is_changed_from(old self, (old @entries)[hole].slot, none)
   claim @size == old @size - 1 and result <= @size and @differs_only_above(old self, result)
-  claim if (old self).has_no_options() { @has_no_options() }
 
   @size -= 1
   if hole == @size { return hole }
@@ -240,7 +238,6 @@ fn Queue.sift_up(edit self, start: Size, entry: Entry) {
   proved require @entry_outside(start, entry.slot) is none
   claim @is_ordered() and @is_filled_from(old self, start, entry)
   claim @differs_only_above(old self, start)
-  claim if (old self).has_no_options() and not entry.has_options() { @has_no_options() }
   claim every i in start + 1..@size { @entries[i] == (old @entries)[i] }
 
   var hole = start
@@ -266,7 +263,6 @@ fn Queue.sift_down(edit self, start: Size, entry: Entry) -> Size {
   proved require @entry_outside(start, entry.slot) is none
   claim @is_ordered() and @is_filled_from(old self, start, entry)
   claim result < @size and @differs_only_above(old self, result)
-  claim if (old self).has_no_options() and not entry.has_options() { @has_no_options() }
 
   var hole = start
   while hole * children + 1 < @size {

@@ -114,7 +114,7 @@ test "entries that are postponed from anywhere in the heap come out in order" (s
 
 fn first_urgent_of(entries: [Entry], mode: Mode) -> i128? {
   entries
-    .filter(entry => mode is :awake or not entry.is_quiet)
+    .filter(entry => mode is :awake or entry.wakes)
     .map(entry => min(i128(entry.due_at) + entry.slack, Int.max_value()))
     .min()
 }
@@ -129,7 +129,7 @@ test "a queue knows when its first entry is urgent, whatever is done to it" (see
     var entry = Entry { due_at: start + rng.below(900), serial, slot: u32(rng.below(120)) }
     if serial >= 30 and rng.chance(share_with_options) {
       entry.slack = if rng.chance(0.1) { 0 } else { rng.below(5000) }
-      entry.is_quiet = rng.chance(0.7)
+      entry.wakes = not rng.chance(0.7)
     }
 
     was = first_urgent_of(model, :awake)

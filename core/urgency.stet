@@ -26,7 +26,7 @@ fn Summary.get(self, mode: Mode) -> Urgency {
 
 // When the entry is urgent, if it counts in this mode.
 pub spec fn Entry.urgency(self, mode: Mode) -> Int {
-  if mode is :awake or not @is_quiet { min(@due_at + @slack, Int.max_value()) } else { no_time }
+  if mode is :awake or @wakes { min(@due_at + @slack, Int.max_value()) } else { no_time }
 }
 
 // The least urgency of the queue's entries, as `urgency_is_least` shows.
@@ -69,13 +69,13 @@ pub fn Queue.first_urgent(self, mode: Mode) -> Nanos? {
   if urgency == no_time { none } else { Int(urgency) }
 }
 
-fn Entry.has_options(self) -> Bool { @slack > 0 or @is_quiet }
+fn Entry.has_options(self) -> Bool { @slack > 0 or not @wakes }
 
 fn Entry.urgent_at(self) -> Nanos { @due_at.saturating_add(@slack) }
 
 fn Entry.summary(self) -> Summary {
   urgent_at = u64(@urgent_at())
-  Summary { awake: urgent_at, asleep: if @is_quiet { no_time } else { urgent_at } }
+  Summary { awake: urgent_at, asleep: if @wakes { urgent_at } else { no_time } }
 }
 
 fn Summary.join(self, other: Summary) -> Summary {

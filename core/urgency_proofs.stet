@@ -31,7 +31,9 @@ spec fn Queue.is_summarized_at(self, position: Int) -> Bool {
 }
 
 spec fn Queue.has_no_options(self) -> Bool {
-  every entry in @entries { not entry.has_options() }
+  every slot: Slot {
+    if @entry_of(slot) is some(entry) { not entry.has_options() }
+  }
 }
 
 spec fn Queue.is_summarized(self) -> Bool {

@@ -255,7 +255,7 @@ pub fn Timers.set_date(edit self, date: Nanos) fails Refusal uses Hardware {
 
   old_date = @now(:wall)
   if not @clocks.set_date(date) { fail Refusal.out_of_range }
-  @bring_appointments_back(old_date, date)
+  @follow_date(old_date, date)
   @aim_alarm()
 }
 
@@ -668,8 +668,9 @@ fn Timers.end_timer(edit self, clock: ClockId, slot: Slot) -> Bool {
   @queues[Int(clock)].remove(slot)
 }
 
-// It goes by the two dates and not by the wall clock, which runs on meanwhile.
-fn Timers.bring_appointments_back(edit self, old_date: Nanos, date: Nanos) {
+// Has each appointment follow a new date. It goes by the two dates and not by the wall clock, which
+// runs on meanwhile.
+fn Timers.follow_date(edit self, old_date: Nanos, date: Nanos) {
   claim every id: TimerId { @has_followed_date(old self, id, old_date, date) }
   claim @clocks.has_run_on_from(old @clocks)
   claim identical(self, Timers { ..old self, clocks: @clocks, queues: @queues, slots: @slots })
@@ -692,20 +693,21 @@ fn Timers.bring_appointments_back(edit self, old_date: Nanos, date: Nanos) {
       and schedule.clock == :wall
       and schedule.due_at() == due_at >= timer.deadline
 
-    if timer.period is some(period) {
-      deadline = go_back(timer.first, period, timer.deadline, date) else timer.deadline
-      new_due_at = if due_at > timer.deadline {
-        max(deadline, carry_hold(timer.first, period, due_at, old_date, date))
-      } else {
-        deadline
-      }
-
-      if deadline != timer.deadline { @slots[slot] = :pending(Timer { ..timer, deadline }) }
-      if new_due_at != due_at { @queues[wall].bring_forward(position, new_due_at) }
-    }
-
+    (deadline, new_due_at) = timer.times_after_new_date(due_at, old_date, date)
+    if deadline != timer.deadline { @slots[slot] = :pending(Timer { ..timer, deadline }) }
+    if new_due_at != due_at { @queues[wall].bring_forward(position, new_due_at) }
     @update_clocks()  // A long walk could outlast a turn of the counter.
   }
+}
+
+// An appointment's next deadline and when it's due, once the date has been set. A repeating one may
+// go back, and its hold lasts only if it still ends after that deadline.
+fn Timer.times_after_new_date(self, due_at: Nanos, old_date: Nanos, date: Nanos) -> (Nanos, Nanos) {
+  period = @period else return (@deadline, due_at)
+  deadline = go_back(@first, period, @deadline, date) else @deadline
+  is_held = due_at > @deadline
+  if not is_held { return (deadline, deadline) }
+  (deadline, max(deadline, carry_hold(@first, period, due_at, old_date, date)))
 }
 
 // Of two timers that fell due together, it's the one that was started first.

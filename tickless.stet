@@ -425,14 +425,8 @@ pub fn Timers.put_off(edit self, id: TimerId, delay: Nanos) -> Bool fails Refusa
     @slots[id.slot] = :pending(Timer { ..timer, first: new_time, deadline: new_time })
   }
 
-  was_soonest = @queues[Int(clock)].postpone(id.slot, new_time)
-  if was_soonest {
-    // Aiming leaves an alarm alone once its tick has come, but no timer may need it any more.
-    has_come = @alarm.rings_at is some(ring) and ring <= @clocks.ticks
-    if has_come and @shortest_wait(ClockId.all, :awake) != 0 { @alarm.forget() }
-    @aim_alarm()
-  }
-
+  has_first_urgent_changed = @queues[Int(clock)].postpone(id.slot, new_time)
+  if has_first_urgent_changed { @replace_alarm() }
   true
 }
 
@@ -868,4 +862,11 @@ fn Timers.aim_alarm(edit self) {
     urgent_by_grows(aimed_from, self, tick, ring)
     urgent_by_grows(self, aimed_from, @alarm.reach(), tick - 1)
   }
+}
+
+// Like `aim_alarm`, but it also replaces an alarm whose tick has come, if no timer is urgent any
+// more. That saves an empty interrupt when the alarm is about to ring.
+fn Timers.replace_alarm(edit self) {
+  if @alarm.has_come(@clocks.ticks) and @shortest_wait(ClockId.all, :awake) != 0 { @alarm.forget() }
+  @aim_alarm()
 }

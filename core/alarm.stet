@@ -24,6 +24,10 @@ pub spec fn Alarm.reach(self) -> Int {
 
 pub fn Alarm.new(limits: Limits) -> Alarm { Alarm { limits } }
 
+// Whether the tick that the alarm was set for has come. Aiming at another tick leaves such an
+// alarm alone, until it's been forgotten.
+pub fn Alarm.has_come(self, now: Ticks) -> Bool { @rings_at is some(ring) and ring <= now }
+
 // Arranges an interrupt on the first tick at which a timer is urgent, or on the way to it. With no
 // such tick, the alarm still has to ring often enough for the core to see each wrap of the counter.
 pub fn Alarm.aim(edit self, now: Ticks, urgent: Ticks?) {
@@ -73,7 +77,7 @@ pub fn Alarm.aim(edit self, now: Ticks, urgent: Ticks?) {
     delay = first_delay(tick - now, @limits)
 
     // Setting it again would only make it later, and a stream of calls could delay it forever.
-    if @rings_at is some(ring) and (ring <= now or tick <= ring <= i128(now) + delay) { return }
+    if @has_come(now) or (@rings_at is some(ring) and tick <= ring <= i128(now) + delay) { return }
     @set(now, delay)
   } else if @limits.counter_bits < 64 {
     @set(now, @limits.longest_delay())

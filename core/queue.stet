@@ -160,7 +160,8 @@ pub fn Queue.remove(edit self, slot: Slot) -> Bool {
   hole == 0 or @first_urgent(:awake) != was_urgent_at
 }
 
-// Makes the first entry due at another time.
+// Makes the first entry due at another time. Each firing of a repeating timer calls this, so it
+// leaves out the work that `postpone` does to find the entry and to say what changed.
 pub fn Queue.postpone_first(edit self, due_at: Nanos) {
   require @size > 0
   proved require @is_valid()

@@ -168,6 +168,38 @@ pub spec fn Timers.has_followed_date(
     }
 }
 
+// Whether an appointment that was being held in `before` is still pending, and has no less time
+// left unless the date went forward.
+pub spec fn Timers.has_cut_no_hold_short(
+  self,
+  before: Timers<Tag>,
+  id: TimerId,
+  old_date: Int,
+  date: Nanos,
+) -> Bool {
+  if before.schedule_of(id) is some(was) and was.is_held_appointment() {
+    @schedule_of(id) is some(schedule)
+      and (date > old_date or schedule.time_left_at(date) >= was.time_left_at(old_date))
+  }
+}
+
+// Whether an appointment that's being held was in `before` too, and is held until when it was, or
+// for no more time than it had left.
+pub spec fn Timers.has_made_up_no_hold(
+  self,
+  before: Timers<Tag>,
+  id: TimerId,
+  old_date: Int,
+  date: Nanos,
+) -> Bool {
+  if @schedule_of(id) is some(schedule) and schedule.is_held_appointment() {
+    before.schedule_of(id) is some(was)
+      and was.is_held_appointment()
+      and (schedule.due_at() == was.due_at()
+        or schedule.time_left_at(date) <= was.time_left_at(old_date))
+  }
+}
+
 // Whether the timer can't be put off until this time, when its clock shows `now`.
 pub spec fn Schedule.cannot_wait_until(self, time: Int, now: Int) -> Bool {
   time > Int.max_value() or (time > @due_at() and @is_silent_until(time, now))

@@ -209,48 +209,31 @@ pub fn Timers.now(edit self, clock: ClockId) -> Nanos uses Hardware {
 // deadline if that's later, the hold keeps the time that it had left. It ends if that takes it no
 // further than the appointment's next deadline.
 pub fn Timers.set_date(edit self, date: Nanos) fails Refusal uses Hardware {
+  // Only a date that's too late is refused, and that changes nothing.
   claim fails == (date > latest_date)
-
-  // No timer changes but by those rules, and the clocks of relative timers don't jump.
-  claim if succeeds {
-    old_date = date - @jump_since(old self, :wall)
-    every id: TimerId { @has_followed_date(old self, id, old_date, date) }
-  } else {
-    @has_same_timers(old self)
+  claim if fails {
+    @has_same_timers(old self) and @jump_since(old self, :wall) == 0
   }
 
-  claim @jump_since(old self, :boot) == 0
-
-  // Setting the date back never shortens the time left of an appointment that's being held.
-  claim every id: TimerId {
-    old_date = date - @jump_since(old self, :wall)
-    if succeeds and (old self).schedule_of(id) is some(was) and was.is_held_appointment() {
-      @schedule_of(id) is some(schedule)
-        and (date > old_date or schedule.time_left_at(date) >= was.time_left_at(old_date))
-    }
-  }
-
-  // Nor does it make up a wait. An appointment is held until when it was, or for no more time than
-  // it had left.
-  claim every id: TimerId {
-    old_date = date - @jump_since(old self, :wall)
-    if succeeds and @schedule_of(id) is some(schedule) and schedule.is_held_appointment() {
-      (old self).schedule_of(id) is some(was)
-        and was.is_held_appointment()
-        and (schedule.due_at() == was.due_at()
-          or schedule.time_left_at(date) <= was.time_left_at(old_date))
-    }
-  }
-
-  // The steady clock only counts on, and the ticks from before this call aren't added to the date.
-  claim @clocks.rate == old @clocks.rate and @clocks.now(:steady) >= (old @clocks).now(:steady)
+  // The wall clock shows the date, and any time that the rest of this call took. The ticks from
+  // before the call aren't added to it.
   claim before Clocks.set_date(_, _) { Timers.update_clocks called }
-
-  // The wall clock shows the date, and any time that the rest of this call took.
   claim if succeeds {
     0 <= @clocks.now(:wall) - date <= @clocks.now(:steady) - (old @clocks).now(:steady)
-  } else {
-    @jump_since(old self, :wall) == 0
+  }
+
+  // The clocks of relative timers only count on.
+  claim @clocks.rate == old @clocks.rate and @clocks.now(:steady) >= (old @clocks).now(:steady)
+  claim @jump_since(old self, :boot) == 0
+
+  // No timer changes but by the rules above. Whatever those say, they do a hold no harm.
+  claim if succeeds {
+    old_date = date - @jump_since(old self, :wall)
+    every id: TimerId {
+      @has_followed_date(old self, id, old_date, date)
+        and @has_cut_no_hold_short(old self, id, old_date, date)
+        and @has_made_up_no_hold(old self, id, old_date, date)
+    }
   }
 
   old_date = @now(:wall)
@@ -867,6 +850,12 @@ fn Timers.aim_alarm(edit self) {
 // Like `aim_alarm`, but it also replaces an alarm whose tick has come, if no timer is urgent any
 // more. That saves an empty interrupt when the alarm is about to ring.
 fn Timers.replace_alarm(edit self) {
+  claim @is_armed() and @wastes_no_slack()
+  claim identical(self, Timers { ..old self, clocks: @clocks, alarm: @alarm })
+  claim every id: TimerId {
+    if (old self).is_urgent(id, old @clocks) { @alarm.rings_no_later_than(old @alarm) }
+  }
+
   if @alarm.has_come(@clocks.ticks) and @shortest_wait(ClockId.all, :awake) != 0 { @alarm.forget() }
   @aim_alarm()
 }

@@ -6,14 +6,14 @@ part of tickless
 proof fn queue_has_first_urgent<Tag: Plain>(timers: Timers<Tag>, clock: ClockId, mode: Mode) {
   spec urgency = timers.queues[Int(clock)].urgency(mode)
   claim every id: TimerId {
-    if timers.schedule_of(id) is some(schedule) and schedule.is_among(clock, mode) {
+    if timers.schedule_of(id) is some(schedule) and schedule.counts([clock], mode) {
       urgency <= schedule.urgent_at()
     }
   }
 
   claim urgency == no_time or any id: TimerId {
     timers.schedule_of(id) is some(schedule)
-      and schedule.is_among(clock, mode)
+      and schedule.counts([clock], mode)
       and urgency == schedule.urgent_at()
   }
 
@@ -27,10 +27,6 @@ proof fn queue_has_first_urgent<Tag: Plain>(timers: Timers<Tag>, clock: ClockId,
         and schedule.wakes == entry.wakes
     }
   }
-}
-
-spec fn Schedule.is_among(self, clock: ClockId, mode: Mode) -> Bool {
-  @clock == clock and (mode is :awake or @wakes)
 }
 
 proof fn armed_for_queue<Tag: Plain>(timers: Timers<Tag>, clock: ClockId) {

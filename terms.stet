@@ -293,6 +293,26 @@ spec fn rings_within(alarm: Alarm, times: Clocks, wait: Int) -> Bool {
 // How long it is until the timer is urgent, as these clocks stand.
 spec fn Schedule.wait(self, times: Clocks) -> Int { max(@urgent_at() - times.now(@clock), 0) }
 
+// Whether, as these clocks stand, no timer is urgent and the machine would wake in time for each
+// timer that wakes it.
+spec fn Timers.may_sleep(self, longest: Nanos?, times: Clocks) -> Bool {
+  every id: TimerId {
+    if @schedule_of(id) is some(schedule) {
+      schedule.wait(times) > 0
+        and if schedule.wakes_machine() { longest is some(limit) and limit <= schedule.wait(times) }
+    }
+  }
+}
+
+// Whether some timer that wakes the machine is urgent within this long.
+spec fn Timers.must_wake_within(self, time: Int) -> Bool {
+  any id: TimerId {
+    @schedule_of(id) is some(schedule)
+      and schedule.wakes_machine()
+      and schedule.wait(@clocks) <= time
+  }
+}
+
 // How much further a clock has gone since `before` than the steady clock has.
 spec fn Timers.jump_since(self, before: Timers<Tag>, clock: ClockId) -> Int {
   (@clocks.now(clock) - before.clocks.now(clock))

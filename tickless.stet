@@ -516,38 +516,30 @@ pub fn Timers.handle_interrupt(edit self, fire: fn(Firing<Tag>)) uses Hardware {
 pub fn Timers.sleep(edit self, power_down: fn(Nanos?) -> Nanos) fails Refusal uses Hardware {
   claim @has_same_timers(old self)
 
-  // The machine isn't allowed to sleep past the slack of a timer that wakes it.
-  claim before suspend(longest, _) {
-    every id: TimerId {
-      if (old self).schedule_of(id) is some(schedule) and schedule.wakes_machine() {
-        longest is some(limit) and limit <= schedule.wait(old @clocks)
-      }
-    }
-  }
-
-  // Nor is the sleep cut short. Its limit is the wait of such a timer, less the time this call
-  // took.
-  claim every suspend(longest, _) returned _ {
-    if longest is some(limit) {
-      any id: TimerId {
-        (old self).schedule_of(id) is some(schedule)
-          and schedule.wakes_machine()
-          and limit
-            >= schedule.wait(old @clocks) - (@clocks.now(:steady) - (old @clocks).now(:steady))
-      }
-    }
-  }
-
-  // It stays awake for any timer that's urgent, and for nothing else.
-  claim before suspend(_, _) {
-    every id: TimerId { not (old self).is_urgent(id, old @clocks) }
-  }
-
+  // It powers down at most once, and only stays awake for a timer that's urgent.
   claim suspend.calls.size <= 1
   claim suspend called
     or (succeeds
       and @clocks.has_run_on_from(old @clocks)
       and any id: TimerId { @is_urgent(id, @clocks) })
+
+  // It never sleeps while a timer is urgent, or past the slack of one that wakes the machine. That
+  // holds by each of its readings, so it allows for the time that the driver has taken.
+  claim before suspend(longest, _) {
+    has_counted_the_driver()
+      and Clocks.update returned _
+      and every Clocks.update(times, _) returned _ {
+        times.has_run_on_from(old @clocks) and (old self).may_sleep(longest, times)
+      }
+  }
+
+  // Nor is the sleep cut short. Its limit is the wait of such a timer, less this call's time awake.
+  claim every suspend(longest, _) returned _ {
+    if longest is some(limit) {
+      awake = @clocks.now(:steady) - (old @clocks).now(:steady)
+      (old self).must_wake_within(limit + awake)
+    }
+  }
 
   // The time asleep is added to the wall and boot clocks, unless that's out of range.
   claim every suspend(_, _) returned slept {
@@ -557,22 +549,6 @@ pub fn Timers.sleep(edit self, power_down: fn(Nanos?) -> Nanos) fails Refusal us
       @jump_since(old self, :wall) == 0 == @jump_since(old self, :boot)
         and max(@clocks.now(:wall), @clocks.now(:boot)) + slept > clocks.latest_waking
     }
-  }
-
-  // It goes by each reading that it takes, so its limit and its staying awake allow for the time
-  // that the driver has taken.
-  claim before suspend(longest, _) {
-    has_counted_the_driver()
-      and every Clocks.update(times, _) returned _ {
-        every id: TimerId {
-          if (old self).schedule_of(id) is some(schedule) {
-            schedule.wait(times) > 0
-              and if schedule.wakes_machine() {
-                longest is some(limit) and limit <= schedule.wait(times)
-              }
-          }
-        }
-      }
   }
 
   // The only ticks that it skips are between the readings on either side of `power_down`, and it

@@ -15,7 +15,6 @@
 12. Setting the date back never shortens the time left of my appointment that's being held.
 
 ## Other rules
-- Timers that fire in one interrupt are ordered across all clocks, by how long each has been due. Ties go to the one that was started first.
 - A timer whose deadline has already passed fires at the next interrupt, and never inside the call that starts it.
 - Periods that a jump forward in the date skips are missed.
 - An appointment that's due but hasn't fired waits again if the date is set back before it fell due.

@@ -226,7 +226,8 @@ pub fn Timers.set_date(edit self, date: Nanos) fails Refusal uses Hardware {
   claim @clocks.rate == old @clocks.rate and @clocks.now(:steady) >= (old @clocks).now(:steady)
   claim @jump_since(old self, :boot) == 0
 
-  // No timer changes but by the rules above. Whatever those say, they do a hold no harm.
+  // No timer changes but by the rules above. As a check on those rules, a step back never shortens
+  // a hold's time left, and no date makes up a longer wait.
   claim if succeeds {
     old_date = date - @jump_since(old self, :wall)
     every id: TimerId {
